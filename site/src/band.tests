@@ -1,9 +1,4 @@
-// Builds a release from each singer's rope and pull.
-pub fn release_of(settings: [(Int, Int); 5]) -> Release {
-  var release = [Swing { rope: 20, pull: 0 }; 5]
-  for i, (rope, pull) in settings { release[i] = Swing { rope, pull } }
-  release
-}
+import ./samples { release_of }
 
 test "each singer starts behind his own hook, by his own rope and pull" {
   release = release_of([(20, 0), (40, 30), (50, 60), (30, 45), (55, 0)])
