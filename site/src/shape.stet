@@ -1,5 +1,5 @@
 // The shapes that a pose can be named for, and how near a formation comes to one.
-import ./band { Formation }
+import ./band { Formation, Spot }
 
 pub table Shape | label: Str {
   climb         | "Rising diagonal"
@@ -12,60 +12,62 @@ pub table Shape | label: Str {
   halo          | "Halo"
 }
 
-// A shape's points from left to right, in centimeters from its middle.
-table ideal(shape: Shape) -> [(F64, F64); 5] {
-  :climb   => [(-220.0, 120.0), (-110.0, 60.0), (0.0, 0.0), (110.0, -60.0), (220.0, -120.0)]
-  :slide   => [(-220.0, -120.0), (-110.0, -60.0), (0.0, 0.0), (110.0, 60.0), (220.0, 120.0)]
-  :vee     => [(-220.0, -80.0), (-110.0, 20.0), (0.0, 120.0), (110.0, 20.0), (220.0, -80.0)]
-  :pyramid => [(-220.0, 80.0), (-110.0, -20.0), (0.0, -120.0), (110.0, -20.0), (220.0, 80.0)]
-  :line    => [(-260.0, 0.0), (-130.0, 0.0), (0.0, 0.0), (130.0, 0.0), (260.0, 0.0)]
-  :zigzag  => [(-220.0, -60.0), (-110.0, 90.0), (0.0, -60.0), (110.0, 90.0), (220.0, -60.0)]
-  :huddle  => [(-71.0, -23.0), (-44.0, 61.0), (0.0, -76.0), (44.0, 61.0), (71.0, -23.0)]
-  :halo    => [(-162.0, -53.0), (-100.0, 138.0), (0.0, -170.0), (100.0, 138.0), (162.0, -53.0)]
+// A shape's points from left to right, in centimeters across and then down from its middle.
+table ideal(shape: Shape) -> ([F64; 5], [F64; 5]) {
+  :climb   => ([-220.0, -110.0, 0.0, 110.0, 220.0], [120.0, 60.0, 0.0, -60.0, -120.0])
+  :slide   => ([-220.0, -110.0, 0.0, 110.0, 220.0], [-120.0, -60.0, 0.0, 60.0, 120.0])
+  :vee     => ([-220.0, -110.0, 0.0, 110.0, 220.0], [-80.0, 20.0, 120.0, 20.0, -80.0])
+  :pyramid => ([-220.0, -110.0, 0.0, 110.0, 220.0], [80.0, -20.0, -120.0, -20.0, 80.0])
+  :line    => ([-260.0, -130.0, 0.0, 130.0, 260.0], [0.0, 0.0, 0.0, 0.0, 0.0])
+  :zigzag  => ([-220.0, -110.0, 0.0, 110.0, 220.0], [-60.0, 90.0, -60.0, 90.0, -60.0])
+  :huddle  => ([-71.0, -44.0, 0.0, 44.0, 71.0], [-23.0, 61.0, -76.0, 61.0, -23.0])
+  :halo    => ([-162.0, -100.0, 0.0, 100.0, 162.0], [-53.0, 138.0, -170.0, 138.0, -53.0])
 }
+
+const ideals = Shape.all.map(ideal)
 
 // A shape is still itself if it's this much narrower or wider, or shorter or taller.
-const least_stretch = 0.85
-const most_stretch = 1.3
+const least_stretch = 0.8
+const most_stretch = 1.5
 
-// How far a typical singer is from the shape, in centimeters, once the shape has been moved and
-// stretched to suit the band. This only guides the composer, and has no part in a score.
-pub fn Shape.roughness(self, formation: Formation) -> F64 {
+// The band from left to right, measured from its own middle, with nobody's name on it.
+pub type Silhouette { xs: [F64; 5], ys: [F64; 5] }
+
+pub fn Silhouette.new(formation: Formation) -> Silhouette {
   var spots = formation
   spots.sort_by(spot => spot.x)
-  var across = Axis {}, down = Axis {}
-  for i, (x, y) in ideal(self) {
-    across.add(x, F64(spots[i].x))
-    down.add(y, F64(spots[i].y))
+  middle_x = F64(spots.sum(spot => Int(spot.x))) / 5.0
+  middle_y = F64(spots.sum(spot => Int(spot.y))) / 5.0
+  var xs = [0.0; 5], ys = [0.0; 5]
+  for i, spot in spots {
+    xs[i] = F64(spot.x) - middle_x
+    ys[i] = F64(spot.y) - middle_y
   }
 
-  ((across.squared_error() + down.squared_error()) / 5.0).sqrt()
+  Silhouette { xs, ys }
 }
 
-// The sums for a least-squares fit along one axis, where the ideal points add up to zero.
-type Axis {
-  real: F64 = 0.0,
-  real_squares: F64 = 0.0,
-  ideal_squares: F64 = 0.0,
-  products: F64 = 0.0,
+// How far a typical singer is from a shape, in centimeters, once the shape has been stretched to
+// suit the band. This only guides the composer, and has no part in a score.
+pub fn Silhouette.roughness(self, shape: Shape) -> F64 {
+  (xs, ys) = ideals[Int(shape)]
+  ((squared_error(xs, @xs) + squared_error(ys, @ys)) / 5.0).sqrt()
 }
 
-fn Axis.add(edit self, wanted: F64, real: F64) {
-  @real += real
-  @real_squares += real * real
-  @ideal_squares += wanted * wanted
-  @products += wanted * real
+// What's left over after a least-squares fit along one axis.
+fn squared_error(wanted: [F64; 5], real: [F64; 5]) -> F64 {
+  size = dot(wanted, wanted)
+  overlap = dot(wanted, real)
+  stretch = if size == 0.0 { 1.0 } else { (overlap / size).clamp(least_stretch, most_stretch) }
+  max(dot(real, real) - 2.0 * stretch * overlap + stretch * stretch * size, 0.0)
 }
 
-fn Axis.squared_error(self) -> F64 {
-  spread = @real_squares - @real * @real / 5.0
-  if @ideal_squares == 0.0 { return max(spread, 0.0) }
-  stretch = (@products / @ideal_squares).clamp(least_stretch, most_stretch)
-  max(spread - 2.0 * stretch * @products + stretch * stretch * @ideal_squares, 0.0)
+fn dot(a: [F64; 5], b: [F64; 5]) -> F64 {
+  a[0] * b[0] + a[1] * b[1] + a[2] * b[2] + a[3] * b[3] + a[4] * b[4]
 }
 
 // The places in the order that a pen would join them, to draw the shape.
-pub fn Shape.outline(self, places: Formation) -> List<band.Spot> {
+pub fn Shape.outline(self, places: Formation) -> List<Spot> {
   spots = places.sorted_by(spot => spot.x)
   if self is :huddle | :halo { [0, 2, 4, 3, 1, 0].map(i => spots[i]) } else { spots }
 }
