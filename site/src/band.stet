@@ -1,5 +1,5 @@
 // The five singers, where their swings hang, and where a release puts them at any moment.
-import ./swing { Swing }
+import ./swing { Swing, shortest_rope }
 
 // The hook is in centimeters from the middle of the stage. The swings hang one behind another, so
 // they pass without touching.
@@ -16,6 +16,13 @@ pub data Spot { x: i16, y: i16 }
 
 // How each swing is set before the drop, in the order of the singers.
 pub type Release = [Swing; 5]
+
+// Builds a release from each singer's rope and pull.
+pub fn release_of(settings: [(Int, Int); 5]) -> Release {
+  var release = [Swing { rope: shortest_rope, pull: 0 }; 5]
+  for i, (rope, pull) in settings { release[i] = Swing { rope, pull } }
+  release
+}
 
 // Where each singer is, in the same order.
 pub type Formation = [Spot; 5]

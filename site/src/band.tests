@@ -1,5 +1,3 @@
-import ./samples { release_of }
-
 test "each singer starts behind his own hook, by his own rope and pull" {
   release = release_of([(20, 0), (40, 30), (50, 60), (30, 45), (55, 0)])
   expect formation_at(release, 0) == [

@@ -1,5 +1,5 @@
 import ./routine { Cue }
-import ./samples { release_of }
+import ./band { release_of }
 
 const solution = release_of([(22, 40), (35, 25), (41, 55), (50, 30), (28, 18)])
 
