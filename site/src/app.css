@@ -1,0 +1,17 @@
+/* The stage is as wide as it can be while the desk under it still fits in the window. */
+.hall {
+  --stage-width: max(44rem, calc((100dvh - 20.5rem) * 1.95));
+  max-width: calc(var(--stage-width) + 19.75rem);
+  margin-inline: auto;
+  padding: 0 1rem 1rem;
+}
+
+header { display: flex; align-items: center; gap: 0.5rem; min-height: 3.5rem }
+
+h1 { margin: 0; font: italic 900 1.4rem var(--font-heading); letter-spacing: -0.02em; white-space: nowrap }
+h1 span { color: #ff6fae }
+
+main { display: grid; grid-template-columns: minmax(0, 1fr) 17rem; gap: 0.75rem }
+.floor, aside { display: flex; flex-direction: column; gap: 0.5rem; min-width: 0 }
+
+.drop { min-height: 3.25rem; font: italic 800 1.25rem var(--font-heading) }

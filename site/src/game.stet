@@ -1,0 +1,48 @@
+// What the page knows, and the ways in which it can change.
+import ./rules/band { Release }
+import ./rules/show { Show }
+import ./rules/songs { first_song, opening_release }
+
+pub type Phase = rigging | performing
+
+pub var song = first_song
+pub var routine = @song.routine()
+pub var release: Release = opening_release
+pub var phase = Phase.rigging
+
+// The show that's playing, or else the last one that was played.
+pub var show: Show? = none
+
+// The milliseconds since the drop. It's negative while the band is counted in.
+pub var clock_ms = 0
+
+pub live is_playing = @phase == :performing
+
+// The moment of the song that the stage is showing.
+pub live stage_ms = if @is_playing { max(@clock_ms, 0) } else { 0 }
+
+// "Five, six, seven, eight" is called on half beats.
+pub live count_in_ms = 2 * @routine.tempo
+
+pub fn drop() {
+  if @is_playing { return }
+  @show = Show(@routine, @release)
+  @clock_ms = -@count_in_ms
+  @phase = :performing
+}
+
+pub fn stop() { @phase = :rigging }
+
+// The song follows the real clock, so slow frames or a hidden tab can't put it behind the music.
+task play {
+  run while @is_playing
+
+  drop_time = await Window.next_frame() + F64(@count_in_ms)
+  while @show is some(playing) and not playing.is_over() {
+    now = await Window.next_frame()
+    @clock_ms = (now - drop_time).to_int_clamped()
+    if edit @show is some(current) { current.advance_to(@clock_ms) }
+  }
+
+  @phase = :rigging
+}

@@ -1,0 +1,25 @@
+// Helpers for the page tests.
+import test_tabs { BrowserTab, css }
+
+// Where a singer is drawn, in centimeters, worked out from his swing's transforms.
+pub fn drawn_at(tab: BrowserTab, singer: Str) -> (F64, F64) {
+  swing = "#stage [data-singer={singer}]"
+  [hook, _, degrees] = numbers_in(tab, swing, "transform") else panic("no swing is drawn")
+  [_, length] = numbers_in(tab, "{swing} .rider", "transform") else panic("no rider is drawn")
+  (hook - length * degrees.to_radians().sin(), length * degrees.to_radians().cos())
+}
+
+pub fn is_near(point: (F64, F64), x: F64, y: F64, within: F64 = 1.0) -> Bool {
+  (point.0 - x).hypot(point.1 - y) <= within
+}
+
+pub fn numbers_in(tab: BrowserTab, selector: Str, attribute: Str) -> List<F64> {
+  text = tab.attribute(css(selector), attribute) else panic("there's no such attribute")
+  text
+    .replace("(", " ")
+    .replace(")", " ")
+    .replace(",", " ")
+    .words()
+    .list()
+    .filter_map(word => word.to_float())
+}
