@@ -1,5 +1,7 @@
 import icons { Icon }
 import ./game
+import ./views/desk { Desk }
+import ./views/tools { Tools }
 import ./views/stage { Stage }
 
 view Page() {
@@ -8,7 +10,11 @@ view Page() {
       <h1>"Five Singers " <span>"on Swings"</span></h1>
     </header>
     <main>
-      <div class="floor"><Stage/></div>
+      <div class="floor">
+        <Stage/>
+        <Tools/>
+        <Desk/>
+      </div>
       <aside><DropButton/></aside>
     </main>
   </div>

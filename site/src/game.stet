@@ -1,13 +1,12 @@
-// What the page knows, and the ways in which it can change.
-import ./rules/band { Release }
+// The song that's being worked on, and the show that plays it.
+import ./rig
 import ./rules/show { Show }
-import ./rules/songs { first_song, opening_release }
+import ./rules/songs { first_song }
 
 pub type Phase = rigging | performing
 
 pub var song = first_song
 pub var routine = @song.routine()
-pub var release: Release = opening_release
 pub var phase = Phase.rigging
 
 // The show that's playing, or else the last one that was played.
@@ -26,7 +25,8 @@ pub live count_in_ms = 2 * @routine.tempo
 
 pub fn drop() {
   if @is_playing { return }
-  @show = Show(@routine, @release)
+  rig.commit()
+  @show = Show(@routine, rig.release)
   @clock_ms = -@count_in_ms
   @phase = :performing
 }

@@ -23,3 +23,10 @@ pub fn numbers_in(tab: BrowserTab, selector: Str, attribute: Str) -> List<F64> {
     .list()
     .filter_map(word => word.to_float())
 }
+
+pub fn point_on_stage(tab: BrowserTab, x: F64, y: F64) { tab.point_at(css("#stage"), x, y) }
+
+// The desk's readings for one singer, as in "3.0 m 25°". Ash is 1.
+pub fn setting_of(tab: BrowserTab, position: Int) -> Text {
+  tab.texts(css(".strip:nth-child({position}) .reading")).join(" ")
+}

@@ -29,10 +29,8 @@ pub type Formation = [Spot; 5]
 
 pub fn spot_at(singer: Singer, swing: Swing, ms: Int) -> Spot {
   angle = swing.angle_at(F64(ms) / 1000.0)
-  Spot {
-    x: whole(F64(singer.hook) + swing.centimeters() * angle.sin()),
-    y: whole(swing.centimeters() * angle.cos()),
-  }
+  length = swing.centimeters()
+  Spot.nearest(F64(singer.hook) + length * angle.sin(), length * angle.cos())
 }
 
 // All five swings are given the same time, since they're dropped together.
@@ -45,6 +43,8 @@ pub fn formation_at(release: Release, ms: Int) -> Formation {
     spot_at(:eli, release[4], ms),
   ]
 }
+
+pub fn Spot.nearest(x: F64, y: F64) -> Spot { Spot { x: whole(x), y: whole(y) } }
 
 fn whole(centimeters: F64) -> i16 {
   i16(centimeters.round().to_int_clamped(i16.min_value(), i16.max_value()))

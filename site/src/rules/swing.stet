@@ -24,6 +24,14 @@ pub fn Swing.meters(self) -> F64 { F64(@rope) / 10.0 }
 
 pub fn Swing.centimeters(self) -> F64 { F64(@rope) * 10.0 }
 
+// Lets out some rope and pulls further back, as far as the swing allows. Either may be negative.
+pub fn Swing.nudged(self, rope: Int = 0, pull: Int = 0) -> Swing {
+  Swing {
+    rope: (@rope + rope).clamp(shortest_rope, longest_rope),
+    pull: (@pull + pull).clamp(0, furthest_pull),
+  }
+}
+
 // The seconds that it takes to swing there and back.
 pub fn Swing.period(self) -> F64 {
   narrow_period = tau * (@meters() / gravity).sqrt()

@@ -6,7 +6,9 @@
   user-select: none;
 }
 
-svg { display: block; width: 100% }
+svg { display: block; width: 100%; touch-action: none }
+svg:not(.locked, .holding) :global(.rider) { cursor: grab }
+.holding { cursor: grabbing }
 
 .count-in {
   position: absolute;

@@ -1,6 +1,7 @@
 // The stage, as the audience and the camera see it.
 import ../game
-import ../rules/band { Singer }
+import ../rig
+import ../rules/band { Singer, Spot }
 import ./figure { Hanging, Mood }
 import ./scenery { Backdrop, Crowd, Truss }
 
@@ -10,9 +11,25 @@ const top = -70.0
 const width = 1600.0
 const height = 820.0
 
+fn point_of(event: PointerEvent) -> Spot {
+  scale = width / event.width
+  Spot.nearest(left + event.x * scale, top + event.y * scale)
+}
+
 pub view Stage() {
   <div class="stage">
-    <svg id="stage" viewBox="{left} {top} {width} {height}" role="img" aria-label="The stage">
+    <svg
+      id="stage"
+      viewBox="{left} {top} {width} {height}"
+      role="img"
+      aria-label="The stage"
+      class.holding={rig.is_dragging}
+      class.locked={game.is_playing}
+      on.pointerdown={if event.button == 0 { rig.grab(event.id, point_of(event)) }}
+      on.pointermove={rig.drag(event.id, point_of(event))}
+      on.pointerup={if rig.is_held_by(event.id) { rig.commit() }}
+      on.pointercancel={if rig.is_held_by(event.id) { rig.cancel() }}
+    >
       <Backdrop/>
       <Truss/>
       <Band/>
@@ -25,10 +42,11 @@ pub view Stage() {
 view Band() {
   live mood: Mood = if game.is_playing { :singing } else { :waiting }
   live seconds = F64(game.stage_ms) / 1000.0
+  live back_to_front = Singer.all.sorted_by(singer => singer == rig.chosen)
 
   <g class="band">
-    for singer in Singer.all {
-      swing = game.release[Int(singer)]
+    for singer in @back_to_front {
+      swing = rig.release[Int(singer)]
       <Hanging
         singer={singer}
         length={swing.centimeters()}

@@ -1,0 +1,94 @@
+// How the player has set the swings.
+//
+// A drag or a slide changes a draft, which becomes one step for Undo when the gesture ends.
+import extra/undo { History }
+import ./game
+import ./rules/band { Release, Singer, Spot, formation_at }
+import ./rules/reach { singer_near, swing_toward }
+import ./rules/songs { opening_release }
+import ./rules/swing { Swing }
+
+// The offset is from the pointer to the singer's chest, so that he doesn't jump when he's picked
+// up.
+data Grip { pointer: Int, singer: Singer, offset_x: F64, offset_y: F64 }
+
+pub var chosen = Singer.ash
+var committed: Release = opening_release
+var draft: Release? = none
+var grip: Grip? = none
+var history = History<Release>.new()
+
+pub live release = @draft else @committed
+pub live is_dragging = @grip is not none
+pub live can_undo = @history.can_undo()
+pub live can_redo = @history.can_redo()
+
+pub fn choose(singer: Singer) { @chosen = singer }
+
+pub fn adjust(singer: Singer, swing: Swing) {
+  if game.is_playing { return }
+  var next = @release
+  next[Int(singer)] = swing
+  @draft = next
+  @chosen = singer
+}
+
+pub fn commit() {
+  next = copy @release
+  cancel()
+  if next == @committed { return }
+  @history.record(@committed)
+  @committed = next
+}
+
+pub fn cancel() {
+  @draft = none
+  @grip = none
+}
+
+pub fn nudge(singer: Singer, rope: Int = 0, pull: Int = 0) {
+  adjust(singer, @release[Int(singer)].nudged(rope: rope, pull: pull))
+  commit()
+}
+
+pub fn start_over() {
+  if game.is_playing { return }
+  @draft = opening_release
+  commit()
+}
+
+pub fn undo() {
+  if game.is_playing { return }
+  commit()
+  @history.undo(edit @committed)
+}
+
+pub fn redo() {
+  if game.is_playing { return }
+  commit()
+  @history.redo(edit @committed)
+}
+
+pub fn is_held_by(pointer: Int) -> Bool { @grip?.pointer == pointer }
+
+// A second finger is ignored while the first is holding someone.
+pub fn grab(pointer: Int, point: Spot) {
+  if game.is_playing or (@is_dragging and not is_held_by(pointer)) { return }
+  formation = formation_at(@release, 0)
+  singer = singer_near(formation, point, @chosen) else return
+  chest = formation[Int(singer)]
+  @chosen = singer
+  @grip = Grip {
+    pointer,
+    singer,
+    offset_x: F64(chest.x) - F64(point.x),
+    offset_y: F64(chest.y) - F64(point.y),
+  }
+}
+
+pub fn drag(pointer: Int, point: Spot) {
+  if @grip is some(grip) and grip.pointer == pointer {
+    chest = Spot.nearest(F64(point.x) + grip.offset_x, F64(point.y) + grip.offset_y)
+    adjust(grip.singer, swing_toward(grip.singer, chest))
+  }
+}

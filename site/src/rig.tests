@@ -1,0 +1,76 @@
+import test_tabs { css, open_tab }
+import ./testing { drawn_at, is_near, point_on_stage, setting_of }
+
+with test_tabs
+
+test "the sliders move one singer, and show his period" {
+  tab = open_tab("/")
+  tab.type("Cruz's rope", "40")
+  tab.type("Cruz's pull", "30")
+  expect tab.texts(css(".reading"))
+    == ["3.0 m", "25°", "3.4 m", "25°", "4.0 m", "30°", "4.2 m", "25°", "4.6 m", "25°"]
+  expect is_near(drawn_at(tab, "cruz"), -200.0, 346.4)
+  expect tab.texts(css(".chosen .period")) == ["Back in 4.08 s"]
+  tab.type("Cruz's pull", "60")
+  expect tab.texts(css(".chosen .period")) == ["Back in 4.31 s"]
+}
+
+test "the steppers go one notch, and stop at the limits" {
+  tab = open_tab("/")
+  tab.click("More rope for Ash")
+  tab.click("Less pull for Ash")
+  expect setting_of(tab, 1) == "3.1 m 24°"
+  tab.type("Ash's rope", "55")
+  tab.click("More rope for Ash")
+  expect setting_of(tab, 1) == "5.5 m 24°"
+}
+
+test "Start over can be undone and redone" {
+  tab = open_tab("/")
+  expect tab.is_disabled("Undo") and tab.is_disabled("Start over")
+  tab.click("More rope for Eli")
+  tab.click("Start over")
+  expect setting_of(tab, 5) == "4.6 m 25°"
+  tab.click("Undo")
+  expect setting_of(tab, 5) == "4.7 m 25°"
+  tab.click("Redo")
+  expect setting_of(tab, 5) == "4.6 m 25°" and tab.is_disabled("Redo")
+}
+
+// Cruz opens at (-161, 344).
+test "dragging a singer by his head sets his rope and pull, as one step" {
+  tab = open_tab("/")
+  point_on_stage(tab, -161.0, 304.0)
+  tab.pointer_down()
+  point_on_stage(tab, -100.0, 200.0)
+  point_on_stage(tab, -300.0, 360.0)
+  tab.pointer_up()
+  point_on_stage(tab, -50.0, 250.0)
+  expect setting_of(tab, 3) == "5.0 m 37°" and tab.texts(css(".chosen .name b")) == ["Cruz"]
+  tab.click("Undo")
+  expect setting_of(tab, 3) == "3.8 m 25°" and tab.is_disabled("Undo")
+}
+
+test "a second finger can't steal a drag, or end it" {
+  tab = open_tab("/")
+  stage = css("#stage")
+  tab.finger_down(stage, -161.0, 344.0)
+  tab.finger_down(stage, 46.0, 417.0, finger: 2)
+  tab.finger_move(stage, 46.0, 500.0, finger: 2)
+  tab.finger_up(finger: 2)
+  tab.finger_move(stage, -300.0, 400.0)
+  tab.finger_up()
+  expect setting_of(tab, 3) == "5.0 m 37°" and setting_of(tab, 5) == "4.6 m 25°"
+}
+
+test "nothing can be changed while the band is in the air" {
+  tab = open_tab("/")
+  tab.click("Drop them!")
+  expect tab.is_disabled("Ash's rope") and tab.is_disabled("More pull for Eli")
+  point_on_stage(tab, -161.0, 344.0)
+  tab.pointer_down()
+  point_on_stage(tab, -300.0, 400.0)
+  tab.pointer_up()
+  tab.click("Stop")
+  expect setting_of(tab, 3) == "3.8 m 25°"
+}

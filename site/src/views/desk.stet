@@ -1,0 +1,84 @@
+// The rigger's desk, with a strip of controls for each singer.
+import icons { Icon }
+import ../game
+import ../rig
+import ../rules/band { Singer }
+import ../rules/swing { furthest_pull, longest_rope, shortest_rope }
+import ./figure { Portrait }
+
+pub view Desk() {
+  <fieldset class="desk" aria-label="The swings" disabled={game.is_playing}>
+    for singer in Singer.all { <Strip singer={singer}/> }
+  </fieldset>
+}
+
+view Strip(singer: Singer) {
+  live swing = rig.release[Int(singer)]
+  live is_chosen = rig.chosen == singer
+
+  <div
+    class="strip"
+    class.chosen={@is_chosen}
+    style.--singer={singer.color}
+    on.focusin={rig.choose(singer)}
+  >
+    <button
+      class="plain name"
+      aria-label={singer.label}
+      aria-pressed={@is_chosen}
+      on.click={rig.choose(singer)}
+    >
+      <Portrait singer={singer}/>
+      <span><b>{singer.label}</b><small>{singer.billing}</small></span>
+    </button>
+    <div class="faders">
+      <Fader
+        owner={singer.label}
+        name="rope"
+        reading="{@swing.meters().to_fixed(1)} m"
+        low={shortest_rope}
+        high={longest_rope}
+        setting={@swing.rope}
+        on.move={rig.adjust(singer, @swing.nudged(rope: value - @swing.rope))}
+      />
+      <Fader
+        owner={singer.label}
+        name="pull"
+        reading="{@swing.pull}°"
+        low={0}
+        high={furthest_pull}
+        setting={@swing.pull}
+        on.move={rig.adjust(singer, @swing.nudged(pull: value - @swing.pull))}
+      />
+      <p class="period">"Back in " <b>"{@swing.period().to_fixed(2)} s"</b></p>
+    </div>
+  </div>
+}
+
+view Fader(owner: Str, name: Str, reading: Str, low: Int, high: Int, setting: Int, on.move: Int) {
+  fn step(change: Int) {
+    on.move(setting + change)
+    rig.commit()
+  }
+
+  <div class="fader">
+    <span class="caption">{name}</span>
+    <button class="ghost icon" aria-label="Less {name} for {owner}" on.click={step(-1)}>
+      <Icon name={icons.minus}/>
+    </button>
+    <b class="reading">{reading}</b>
+    <button class="ghost icon" aria-label="More {name} for {owner}" on.click={step(1)}>
+      <Icon name={icons.plus}/>
+    </button>
+    <input
+      type="range"
+      aria-label="{owner}'s {name}"
+      aria-valuetext={reading}
+      min={low}
+      max={high}
+      value={setting}
+      on.input={on.move(value)}
+      on.change={rig.commit()}
+    />
+  </div>
+}
