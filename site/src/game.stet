@@ -1,5 +1,6 @@
 // The song that's being worked on, and the show that plays it.
 import ./rig
+import ./rules/forecast { pictures_for }
 import ./rules/show { Show }
 import ./rules/songs { first_song }
 
@@ -16,6 +17,9 @@ pub var show: Show? = none
 pub var clock_ms = 0
 
 pub live is_playing = @phase == :performing
+
+// The pictures that the swings would give as they're set now.
+pub live forecast = pictures_for(@routine, rig.release)
 
 // The moment of the song that the stage is showing.
 pub live stage_ms = if @is_playing { max(@clock_ms, 0) } else { 0 }

@@ -30,3 +30,14 @@ pub fn point_on_stage(tab: BrowserTab, x: F64, y: F64) { tab.point_at(css("#stag
 pub fn setting_of(tab: BrowserTab, position: Int) -> Text {
   tab.texts(css(".strip:nth-child({position}) .reading")).join(" ")
 }
+
+// Sets every slider, from each singer's rope in tenths of a meter and his pull.
+pub fn rig_all(tab: BrowserTab, settings: [(Int, Int)]) {
+  for i, name in ["Ash", "Benji", "Cruz", "Dex", "Eli"] {
+    tab.type("{name}'s rope", "{settings[i].0}")
+    tab.type("{name}'s pull", "{settings[i].1}")
+  }
+}
+
+// The release that the first song was made from.
+pub const first_solution = [(49, 36), (43, 31), (37, 28), (31, 29), (24, 31)]

@@ -94,6 +94,15 @@ fn points_at(place: Spot, singers: Formation) -> [u16; 5] {
 // Where the singer who was matched to a place really was.
 pub fn Picture.singer_at(self, place: Int) -> Spot { @singers[Int(@casting[place])] }
 
+pub fn Picture.is_filled(self, place: Int) -> Bool { is_on_mark(@places[place], @singer_at(place)) }
+
+pub fn Picture.filled_count(self) -> Int { [0, 1, 2, 3, 4].count(place => @is_filled(place)) }
+
+// Whether a singer is on the mark that he was matched to.
+pub fn Picture.has_landed(self, singer: Singer) -> Bool {
+  @casting.find(singer) is some(place) and @is_filled(place)
+}
+
 // Nobody who hits every mark is scored under 100, whichever singer is on which.
 pub proof fn hitting_every_mark_is_perfect(picture: Picture, casting: Casting) {
   require has_no_repeats(casting)

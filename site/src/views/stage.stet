@@ -2,6 +2,7 @@
 import ../game
 import ../rig
 import ../rules/band { Singer, Spot }
+import ./chalk { Arc, Chalk }
 import ./figure { Hanging, Mood }
 import ./scenery { Backdrop, Crowd, Truss }
 
@@ -32,7 +33,11 @@ pub view Stage() {
     >
       <Backdrop/>
       <Truss/>
+      if not game.is_playing {
+        <Arc singer={rig.chosen} swing={rig.release[Int(rig.chosen)]}/>
+      }
       <Band/>
+      if not game.is_playing { <Chalk/> }
       <Crowd is_cheering={game.is_playing}/>
     </svg>
     if game.is_playing and game.clock_ms < 0 { <CountIn/> }

@@ -4,8 +4,22 @@ import ../game
 import ../rig
 import ../rules/songs { opening_release }
 
+live filled = game.forecast.sum(picture => picture.filled_count())
+live marks = game.forecast.size * 5
+
+live advice: Text = if game.is_playing {
+  "Hold tight, boys."
+} else if @filled == @marks {
+  "Every mark is filled. Drop them!"
+} else if rig.release == opening_release {
+  "Drag a singer. His dots show where he'll be at each flash: land them in the rings."
+} else {
+  "{@filled} of {@marks} marks filled. Any singer can take any ring."
+}
+
 pub view Tools() {
   <fieldset class="tools" aria-label="Tools" disabled={game.is_playing}>
+    <p class="coach" role="status">{@advice}</p>
     <button
       class="ghost small icon"
       aria-label="Undo"

@@ -1,0 +1,19 @@
+.chalk, .arc { pointer-events: none }
+
+.outline { fill: none; stroke: var(--chalk); stroke-width: 3; stroke-linejoin: round; opacity: 0.4 }
+
+text { font: 800 26px var(--font-heading); text-anchor: middle; dominant-baseline: central }
+
+.ring circle, .empty-ring { fill: #150b33d0; stroke: var(--chalk); stroke-width: 4 }
+.ring circle { transition: fill 0.15s }
+.ring text { fill: var(--chalk) }
+.ring.filled circle { fill: var(--singer); filter: drop-shadow(0 0 10px var(--singer)) }
+.ring.filled text { fill: var(--night) }
+
+.speck { stroke: var(--night); stroke-width: 2 }
+.dot circle { stroke: var(--night); stroke-width: 3 }
+.dot text { fill: var(--night); font-size: 23px }
+
+.arc { fill: none; stroke-linecap: round }
+.reach { stroke-width: 3; stroke-dasharray: 1 12; opacity: 0.8 }
+.sweep { stroke-width: 7; opacity: 0.55 }

@@ -1,0 +1,30 @@
+// The expected spots come from a separate program, which steps Newton's law.
+import test_tabs { css, open_tab }
+import ../testing { first_solution, numbers_in, rig_all }
+
+with test_tabs
+
+test "the rings are the pose, and the dot is where the chosen singer will be" {
+  tab = open_tab("/")
+  expect tab.attribute(css("#stage .outline"), "points") == "3,425 85,378 171,328 270,271 349,214"
+  expect tab.count(css("#stage .ring")) == 5
+  expect numbers_in(tab, ".ring:nth-of-type(2)", "transform") == [85.0, 378.0]
+  expect numbers_in(tab, ".dot", "transform") == [-114.0, 272.0]
+  tab.click("Eli")
+  expect numbers_in(tab, ".dot", "transform") == [413.0, 426.0]
+  expect tab.attribute(css(".sweep"), "d") == "M -194 417 A 460 460 0 0 0 194 417"
+}
+
+test "a ring lights up when a dot lands in it, and the coach keeps count" {
+  tab = open_tab("/")
+  expect tab.has_text(css(".coach"), "Drag a singer")
+
+  // Cruz happens to open 23 centimeters from the middle mark.
+  expect numbers_in(tab, ".ring.filled", "transform") == [171.0, 328.0]
+  tab.type("Ash's rope", "49")
+  tab.type("Ash's pull", "36")
+  expect tab.count(css(".ring.filled")) == 2 and tab.count(css(".speck")) == 3
+  expect tab.texts(css(".coach")) == ["2 of 5 marks filled. Any singer can take any ring."]
+  rig_all(tab, first_solution)
+  expect tab.texts(css(".coach")) == ["Every mark is filled. Drop them!"]
+}
