@@ -2,6 +2,7 @@ import icons { Icon }
 import ./game
 import ./views/desk { Desk }
 import ./views/tools { Tools }
+import ./views/shots { ShotList }
 import ./views/stage { Stage }
 
 view Page() {
@@ -15,7 +16,10 @@ view Page() {
         <Tools/>
         <Desk/>
       </div>
-      <aside><DropButton/></aside>
+      <aside>
+        <DropButton/>
+        <ShotList/>
+      </aside>
     </main>
   </div>
 }

@@ -24,6 +24,12 @@ pub live forecast = pictures_for(@routine, rig.release)
 // The moment of the song that the stage is showing.
 pub live stage_ms = if @is_playing { max(@clock_ms, 0) } else { 0 }
 
+// The pose that's coming up, or that has only just been photographed.
+pub live pose_in_view =
+  @routine.poses.find_where(pose => @stage_ms < (pose.beat + 1) * @routine.tempo)
+
+pub live pictures_taken = @show?.pictures.size else 0
+
 // "Five, six, seven, eight" is called on half beats.
 pub live count_in_ms = 2 * @routine.tempo
 

@@ -15,6 +15,9 @@ pub data Cue { beat: Beat, shape: Shape }
 
 pub data Pose { beat: Beat, shape: Shape, places: Formation }
 
+// The band is dropped at the start of bar 1.
+pub fn Pose.bar(self) -> Int { @beat / beats_per_bar + 1 }
+
 pub type Routine {
   pub readonly tempo: Tempo,
   pub readonly poses: List<Pose>,

@@ -19,3 +19,21 @@ svg:not(.locked, .holding) :global(.rider) { cursor: grab }
   text-shadow: 0 0 3cqw var(--primary);
   pointer-events: none;
 }
+
+.next-pose { opacity: 0.8 }
+
+/* Flashes are always more than a second apart, and are left out for anyone who asks for less motion. */
+.camera-flash { position: absolute; inset: 0; background: white; opacity: 0; pointer-events: none }
+
+@media (prefers-reduced-motion: no-preference) {
+  .camera-flash { animation: flash 0.45s ease-out }
+  .next-pose { animation: appear 0.6s }
+}
+
+@keyframes flash {
+  from { opacity: 0.65 }
+}
+
+@keyframes appear {
+  from { opacity: 0 }
+}

@@ -2,7 +2,7 @@
 import ../game
 import ../rig
 import ../rules/band { Singer, Spot }
-import ./chalk { Arc, Chalk }
+import ./chalk { Arc, Chalk, EmptyRing, Outline }
 import ./figure { Hanging, Mood }
 import ./scenery { Backdrop, Crowd, Truss }
 
@@ -36,16 +36,28 @@ pub view Stage() {
       if not game.is_playing {
         <Arc singer={rig.chosen} swing={rig.release[Int(rig.chosen)]}/>
       }
+      if game.is_playing { <NextPose/> }
       <Band/>
       if not game.is_playing { <Chalk/> }
       <Crowd is_cheering={game.is_playing}/>
     </svg>
     if game.is_playing and game.clock_ms < 0 { <CountIn/> }
+    if game.is_playing and game.pictures_taken > 0 {
+      <div class="camera-flash" key={game.pictures_taken}></div>
+    }
   </div>
 }
 
 view Band() {
-  live mood: Mood = if game.is_playing { :singing } else { :waiting }
+  live is_on_big_chord = game.pose_in_view is some(i) and i < game.pictures_taken
+  live mood: Mood = if not game.is_playing {
+    :waiting
+  } else if @is_on_big_chord {
+    :posing
+  } else {
+    :singing
+  }
+
   live seconds = F64(game.stage_ms) / 1000.0
   live back_to_front = Singer.all.sorted_by(singer => singer == rig.chosen)
 
@@ -59,6 +71,16 @@ view Band() {
         mood={@mood}
       />
     }
+  </g>
+}
+
+view NextPose() {
+  index = game.pose_in_view else return
+  pose = game.routine.poses[index]
+
+  <g class="next-pose" key={index}>
+    <Outline pose={pose}/>
+    for i, place in pose.places key i { <EmptyRing place={place}/> }
   </g>
 }
 

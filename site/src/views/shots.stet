@@ -1,0 +1,28 @@
+// The photographer's list: a card for each marked beat, which becomes its picture.
+import ../game
+import ../rules/routine { Pose }
+import ./photo { Photo, Sketch }
+
+pub view ShotList() {
+  <ol class="shots" aria-label="The poses" class.many={game.routine.poses.size > 2}>
+    for i, pose in game.routine.poses key i { <Shot index={i} pose={pose}/> }
+  </ol>
+}
+
+view Shot(index: Int, pose: Pose) {
+  live picture = game.show?.pictures.get(index)
+
+  <li class="shot" class.taken={@picture is not none}>
+    if @picture is some(picture) {
+      <Photo pose={pose} picture={picture}/>
+    } else {
+      <Sketch pose={pose}/>
+    }
+    <span class="caption">
+      <b class="order">{index + 1}</b>
+      <span class="pose">{pose.shape.label}</span>
+      <small class="beat">"Bar {pose.bar()}"</small>
+      if @picture is some(picture) { <b class="score">"{picture.score}%"</b> }
+    </span>
+  </li>
+}
