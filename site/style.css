@@ -1,6 +1,6 @@
 @import "stet/look";
 
-@palette { color: #ff4fa3 }
+@palette { color: #ff4fa3; gray: cool }
 
 /* The hall is always dark. Each view's own styles are beside it, in site/src. */
 :root {
@@ -17,6 +17,10 @@
   --background: var(--night);
   --card: var(--panel);
   --popover: var(--panel);
+  --secondary: var(--rule);
+  --accent: var(--rule);
+  --muted: var(--rule);
+  --input: #6f60a8;
   --border: var(--rule);
   --muted-foreground: var(--dim);
 }

@@ -1,6 +1,7 @@
 import icons { Icon }
 import ./game
 import ./views/desk { Desk }
+import ./views/timeline { Timeline }
 import ./views/tools { Tools }
 import ./views/shots { ShotList }
 import ./views/stage { Stage }
@@ -13,6 +14,7 @@ view Page() {
     <main>
       <div class="floor">
         <Stage/>
+        <Timeline/>
         <Tools/>
         <Desk/>
       </div>

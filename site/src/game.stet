@@ -4,6 +4,8 @@ import ./rules/forecast { pictures_for }
 import ./rules/show { Show }
 import ./rules/songs { first_song }
 
+pub const ticks_per_beat = 8
+
 pub type Phase = rigging | performing
 
 pub var song = first_song
@@ -16,13 +18,19 @@ pub var show: Show? = none
 // The milliseconds since the drop. It's negative while the band is counted in.
 pub var clock_ms = 0
 
+// How far into the song the band is being held, for a look. It's zero at the start.
+pub var rehearsal_tick = 0
+
 pub live is_playing = @phase == :performing
 
 // The pictures that the swings would give as they're set now.
 pub live forecast = pictures_for(@routine, rig.release)
 
 // The moment of the song that the stage is showing.
-pub live stage_ms = if @is_playing { max(@clock_ms, 0) } else { 0 }
+pub live stage_ms = if @is_playing { max(@clock_ms, 0) } else { tick_ms(@rehearsal_tick) }
+
+pub live rehearsed_pose =
+  @routine.poses.find_where(pose => pose.beat * ticks_per_beat == @rehearsal_tick)
 
 // The pose that's coming up, or that has only just been photographed.
 pub live pose_in_view =
@@ -33,9 +41,22 @@ pub live pictures_taken = @show?.pictures.size else 0
 // "Five, six, seven, eight" is called on half beats.
 pub live count_in_ms = 2 * @routine.tempo
 
-pub fn drop() {
+pub fn tick_ms(tick: Int) -> Int { tick * @routine.tempo / ticks_per_beat }
+
+pub fn rehearse(tick: Int) {
   if @is_playing { return }
   rig.commit()
+  @rehearsal_tick = tick
+}
+
+// Goes to a pose's beat, or back to the start if that's where the band already is.
+pub fn toggle_pose(index: Int) {
+  rehearse(if @rehearsed_pose == index { 0 } else { @routine.poses[index].beat * ticks_per_beat })
+}
+
+pub fn drop() {
+  if @is_playing { return }
+  rehearse(0)
   @show = Show(@routine, rig.release)
   @clock_ms = -@count_in_ms
   @phase = :performing

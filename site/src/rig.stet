@@ -74,10 +74,17 @@ pub fn is_held_by(pointer: Int) -> Bool { @grip?.pointer == pointer }
 // A second finger is ignored while the first is holding someone.
 pub fn grab(pointer: Int, point: Spot) {
   if game.is_playing or (@is_dragging and not is_held_by(pointer)) { return }
-  formation = formation_at(@release, 0)
+  formation = formation_at(@release, game.stage_ms)
   singer = singer_near(formation, point, @chosen) else return
-  chest = formation[Int(singer)]
   @chosen = singer
+
+  // A drag sets where he starts, so in a rehearsal the press only takes the band back there.
+  if game.rehearsal_tick > 0 {
+    game.rehearse(0)
+    return
+  }
+
+  chest = formation[Int(singer)]
   @grip = Grip {
     pointer,
     singer,

@@ -1,5 +1,7 @@
 .chalk, .arc { pointer-events: none }
 
+.faint { opacity: 0.15 }
+
 .outline { fill: none; stroke: var(--chalk); stroke-width: 3; stroke-linejoin: round; opacity: 0.4 }
 
 text { font: 800 26px var(--font-heading); text-anchor: middle; dominant-baseline: central }

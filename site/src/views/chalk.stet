@@ -10,7 +10,11 @@ import ../rules/swing { Swing, furthest_pull }
 pub view Chalk() {
   <g class="chalk">
     for i, picture in game.forecast key i {
-      <g class="flash" data-flash={i + 1}>
+      <g
+        class="flash"
+        class.faint={game.rehearsed_pose is some(other) and other != i}
+        data-flash={i + 1}
+      >
         <Outline pose={game.routine.poses[i]}/>
         <Rings number={i + 1} picture={picture}/>
         <Dots number={i + 1} picture={picture}/>

@@ -40,7 +40,7 @@ view Body(singer: Singer, mood: Mood) {
   <g transform="translate(0 -46)"><Head singer={singer} mood={mood}/></g>
   if mood == :posing {
     <path class="sleeve" d="M 17 -16 L 38 -32 L 50 -54"/>
-    <path class="finger" d="M 53 -60 l 5 -12" stroke={skin(singer)}/>
+    <path class="finger" d="M 52 -61 l -2 -13 M 55 -60 l 9 -9" stroke={skin(singer)}/>
     <circle cx="53" cy="-59" r="6" fill={skin(singer)}/>
   } else {
     <path class="sleeve" d="M 17 -15 L 29 2 L 20 -10"/>

@@ -1,6 +1,9 @@
 .shots { display: grid; gap: 0.5rem; margin: 0; padding: 0; list-style: none }
 
-.shot { margin: 0; padding: 0.4rem; border-radius: 8px; background: var(--panel) }
+li { margin: 0 }
+
+.shot { display: block; width: 100%; padding: 0.4rem; opacity: 1; text-align: start; border-radius: 8px; background: var(--panel) }
+.shot[aria-pressed="true"] { outline: 3px solid #ff6fae }
 .shot.taken { background: #fbf7ee; color: #22182f }
 
 .caption { display: flex; align-items: center; gap: 0.4rem; padding-top: 0.35rem; line-height: 1.2 }

@@ -9,6 +9,8 @@ live marks = game.forecast.size * 5
 
 live advice: Text = if game.is_playing {
   "Hold tight, boys."
+} else if game.rehearsal_tick > 0 {
+  "Rehearsing. Tune the swings from the desk, or press a singer to go back to the start."
 } else if @filled == @marks {
   "Every mark is filled. Drop them!"
 } else if rig.release == opening_release {

@@ -1,0 +1,52 @@
+import test_tabs { css, open_tab, wait }
+import ../testing { drawn_at, is_near, numbers_in, point_on_stage, setting_of }
+
+with test_tabs
+
+// The first song has two bars of 32 ticks each, and its flash is between them.
+test "the waves are the singers' sway, and the marker is on the flash" {
+  tab = open_tab("/")
+  ash = numbers_in(tab, ".wave[stroke='#5fd4ff']", "points")
+  expect ash.size == 130 and ash[..2] == [0.0, 367.0] and ash[64..66] == [32.0, 114.0]
+  expect tab.attribute(css(".marker"), "style") == "left: 50%;"
+}
+
+test "rehearsing moves the band, and takes no picture" {
+  tab = open_tab("/")
+  tab.type("Rehearse", "32")
+  expect is_near(drawn_at(tab, "eli"), 413.0, 426.0)
+  expect tab.attribute(css(".playhead"), "style") == "left: 50%;"
+  expect tab.attribute("Rehearse", "aria-valuetext") == "Bar 2, beat 1"
+  tab.type("Eli's rope", "24")
+  tab.type("Eli's pull", "31")
+  expect is_near(drawn_at(tab, "eli"), 349.0, 214.0)
+  tab.type("Rehearse", "64")
+  expect tab.count(css(".photo")) == 0
+}
+
+test "a pose's card goes to its beat, and back again" {
+  tab = open_tab("/")
+  tab.click(css(".shot"))
+  expect tab.value("Rehearse") == "32" and tab.attribute(css(".shot"), "aria-pressed") == "true"
+  tab.click(css(".shot"))
+  expect tab.value("Rehearse") == "0"
+}
+
+test "pressing a singer in a rehearsal chooses him and rewinds, without moving his swing" {
+  tab = open_tab("/")
+  tab.type("Rehearse", "32")
+  point_on_stage(tab, 413.0, 426.0)
+  tab.pointer_down()
+  point_on_stage(tab, 100.0, 300.0)
+  tab.pointer_up()
+  expect tab.value("Rehearse") == "0" and tab.texts(css(".chosen .name b")) == ["Eli"]
+  expect setting_of(tab, 5) == "4.6 m 25°"
+}
+
+test "a drop from a rehearsal still begins at the first bar" {
+  tab = open_tab("/")
+  tab.type("Rehearse", "40")
+  tab.click("Drop them!")
+  wait(500ms)
+  expect is_near(drawn_at(tab, "ash"), -366.8, 271.9) and tab.count(css(".photo")) == 0
+}
