@@ -1,15 +1,19 @@
 import icons { Icon }
+import widgets/toasts
 import ./game
 import ./views/desk { Desk }
 import ./views/timeline { Timeline }
 import ./views/tools { Tools }
+import ./views/setlist { SongButton }
 import ./views/shots { ShotList }
 import ./views/stage { Stage }
 
 view Page() {
   <div class="hall dark">
+    <title>"{game.song.title()} · Five Singers on Swings"</title>
     <header>
       <h1>"Five Singers " <span>"on Swings"</span></h1>
+      <SongButton/>
     </header>
     <main>
       <div class="floor">
@@ -23,6 +27,7 @@ view Page() {
         <ShotList/>
       </aside>
     </main>
+    <toasts.ToastList/>
   </div>
 }
 

@@ -1,15 +1,18 @@
 // The song that's being worked on, and the show that plays it.
+import router
+import widgets/toasts
 import ./rig
 import ./rules/forecast { pictures_for }
 import ./rules/show { Show }
-import ./rules/songs { first_song }
+import ./rules/songs { Song }
+import ./saved
 
 pub const ticks_per_beat = 8
 
 pub type Phase = rigging | performing
 
-pub var song = first_song
-pub var routine = @song.routine()
+pub var song = song_in_address() else saved.career.next_song()
+pub live routine = @song.routine()
 pub var phase = Phase.rigging
 
 // The show that's playing, or else the last one that was played.
@@ -40,6 +43,38 @@ pub live pictures_taken = @show?.pictures.size else 0
 
 // "Five, six, seven, eight" is called on half beats.
 pub live count_in_ms = 2 * @routine.tempo
+
+fn song_in_address() -> Song? { Song.from_id(try router.query("song")) }
+
+pub fn go_to(next: Song) {
+  if next == @song { return }
+  open(next)
+  router.push("?song={next.id()}")
+}
+
+// The address always names the song, so that it can be shared, and so that Back works.
+task follow_address {
+  restart on router.url
+
+  if song_in_address() is some(named) {
+    if named != @song { open(named) }
+  } else {
+    if router.query("song") is not none {
+      toasts.show("That song isn't in the setlist, so here's another.")
+    }
+
+    router.replace("?song={@song.id()}")
+  }
+}
+
+fn open(next: Song) {
+  rig.cancel()
+  rig.forget_history()
+  @song = next
+  @phase = :rigging
+  @show = none
+  @rehearsal_tick = 0
+}
 
 pub fn tick_ms(tick: Int) -> Int { tick * @routine.tempo / ticks_per_beat }
 
@@ -75,5 +110,6 @@ task play {
     if edit @show is some(current) { current.advance_to(@clock_ms) }
   }
 
+  if @show is some(finished) { saved.record(@song, finished.score()) }
   @phase = :rigging
 }

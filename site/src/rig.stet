@@ -2,6 +2,7 @@
 //
 // A drag or a slide changes a draft, which becomes one step for Undo when the gesture ends.
 import extra/undo { History }
+import ./saved
 import ./game
 import ./rules/band { Release, Singer, Spot, formation_at }
 import ./rules/reach { singer_near, swing_toward }
@@ -13,11 +14,11 @@ import ./rules/swing { Swing }
 data Grip { pointer: Int, singer: Singer, offset_x: F64, offset_y: F64 }
 
 pub var chosen = Singer.ash
-var committed: Release = opening_release
 var draft: Release? = none
 var grip: Grip? = none
 var history = History<Release>.new()
 
+live committed = saved.career.release(game.song)
 pub live release = @draft else @committed
 pub live is_dragging = @grip is not none
 pub live can_undo = @history.can_undo()
@@ -38,7 +39,7 @@ pub fn commit() {
   cancel()
   if next == @committed { return }
   @history.record(@committed)
-  @committed = next
+  saved.set_release(game.song, next)
 }
 
 pub fn cancel() {
@@ -60,14 +61,18 @@ pub fn start_over() {
 pub fn undo() {
   if game.is_playing { return }
   commit()
-  @history.undo(edit @committed)
+  var earlier = copy @committed
+  if @history.undo(edit earlier) { saved.set_release(game.song, earlier) }
 }
 
 pub fn redo() {
   if game.is_playing { return }
   commit()
-  @history.redo(edit @committed)
+  var later = copy @committed
+  if @history.redo(edit later) { saved.set_release(game.song, later) }
 }
+
+pub fn forget_history() { @history.clear() }
 
 pub fn is_held_by(pointer: Int) -> Bool { @grip?.pointer == pointer }
 

@@ -48,11 +48,9 @@ fn choreography(track: Track) -> Routine {
 pub const opening_release = release_of([(30, 25), (34, 25), (38, 25), (42, 25), (46, 25)])
 
 pub const last_encore = 9999
-pub type EncoreNumber = Int where 1 <= it <= last_encore
+pub type EncoreNumber = Int where 1 <= it <= last_encore, "Choose a number from 1 to 9,999."
 
 pub type Song = tour(Track) | encore(EncoreNumber)
-
-pub const first_song = Song.tour(:step_up)
 
 pub fn Song.routine(self) -> Routine {
   match self {

@@ -20,7 +20,7 @@ test "every pose on the tour looks like its name" {
 }
 
 test "the tour leads into the encores, which go round" {
-  expect first_song.next() == :tour(:valerie)
+  expect Song.tour(:step_up).next() == :tour(:valerie)
   expect Song.tour(:strings).next() == :encore(1)
   expect Song.encore(41).next() == :encore(42)
   expect Song.encore(9999).next() == :encore(1)

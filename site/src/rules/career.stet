@@ -1,0 +1,49 @@
+// What's remembered between visits: each song's swings, and its best score.
+import json { Json }
+import ./band { Release }
+import ./picture { Percent }
+import ./songs { Song, Track, opening_release }
+
+pub table Disc | label: Str | least_score: Int {
+  silver       | "Silver"   | 65
+  gold         | "Gold"     | 85
+  platinum     | "Platinum" | 100
+}
+
+pub fn disc_for(score: Percent) -> Disc? {
+  claim (result == :platinum) == (score == 100)
+  claim (result is none) == (score < 65)
+
+  Disc.all.last_where(disc => disc.least_score <= score)
+}
+
+// Both maps are keyed by a song's id.
+pub type Career { releases: Map<Text, Release> = Map(), scores: Map<Text, Percent> = Map() }
+pub Career is Json
+
+pub fn Career.new() -> Career { Career {} }
+
+pub fn Career.release(self, song: Song) -> Release { @releases.get(song.id()) else opening_release }
+
+pub fn Career.set_release(edit self, song: Song, release: Release) {
+  @releases[song.id()] = release
+}
+
+pub fn Career.best(self, song: Song) -> Percent? { @scores.get(song.id()) }
+
+pub fn Career.disc(self, song: Song) -> Disc? { disc_for(try @best(song)) }
+
+pub fn Career.record(edit self, song: Song, score: Percent) {
+  claim @best(song) == max(score, (old self).best(song) else 0)
+
+  // No show, however bad, takes away anything that was earned.
+  claim every id, earlier in old @scores { @scores.get(id) is some(best) and best >= earlier }
+
+  @scores[song.id()] = max(score, @best(song) else 0)
+}
+
+// Where to pick up: the first song on the tour that has no disc, or else the encores.
+pub fn Career.next_song(self) -> Song {
+  track = Track.all.first_where(track => @disc(:tour(track)) is none) else return :encore(1)
+  :tour(track)
+}

@@ -1,0 +1,18 @@
+// The player's career, which the browser keeps and every tab shares.
+import storage
+import ./rig
+import ./rules/band { Release }
+import ./rules/career { Career }
+import ./rules/picture { Percent }
+import ./rules/songs { Song }
+
+// Undo would otherwise erase what was done in another tab.
+live slot = storage.slot("five-singers.career", Career(), on.outside_change: rig.forget_history())
+
+pub live career = @slot.value
+
+pub fn set_release(song: Song, release: Release) {
+  @slot.change(it => it.set_release(song, release))
+}
+
+pub fn record(song: Song, score: Percent) { @slot.change(it => it.record(song, score)) }

@@ -1,0 +1,87 @@
+import test_tabs { BrowserTab, css, open_tab, wait }
+import ../testing { first_solution, rig_all, setting_of }
+
+with test_tabs
+
+fn pick(tab: BrowserTab, title: Str) {
+  tab.click("Setlist")
+  tab.click(css(".track b", text: title))
+}
+
+test "each song has its own poses and swings, which outlast a reload" {
+  tab = open_tab("/")
+  tab.click("More rope for Ash")
+  pick(tab, "Come a Little Closer")
+  expect tab.texts(css(".shot .pose")) == ["Rising diagonal", "Huddle"]
+  expect tab.texts(css(".shot .beat")) == ["Bar 3", "Bar 5"]
+  expect setting_of(tab, 1) == "3.0 m 25°" and tab.is_disabled("Undo")
+  tab.click("Less pull for Ash")
+  tab.reload()
+  expect tab.address() == "/?song=closer" and setting_of(tab, 1) == "3.0 m 24°"
+  tab.back()
+  expect tab.texts(css(".song .title")) == ["Step Up to Me"] and setting_of(tab, 1) == "3.1 m 25°"
+}
+
+test "changing songs in the middle of a show ends it, with no score" {
+  tab = open_tab("/")
+  tab.click("Drop them!")
+  wait(3s)
+  pick(tab, "V for Valerie")
+  wait(10s)
+  expect tab.is_visible("Drop them!") and tab.count(css(".photo")) == 0
+  tab.click("Setlist")
+  expect tab.count(css(".best")) == 0
+}
+
+test "a later visit picks up after the last disc" {
+  tab = open_tab("/")
+  rig_all(tab, first_solution)
+  tab.click("Drop them!")
+  wait(5s)
+  tab.visit("/")
+  expect tab.address() == "/?song=valerie"
+  tab.click("Setlist")
+  expect tab.texts(css(".tracks li:first-child .best")) == ["100%"]
+  expect tab.count(css(".best")) == 1 and tab.count(css(".platinum")) == 1
+}
+
+test "an encore's number gives a friend the same routine" {
+  tab = open_tab("/")
+  tab.click("Setlist")
+  tab.type("Encore number", "10000")
+  expect tab.is_disabled("Play it")
+  tab.type("Encore number", "42")
+  tab.click("Play it")
+  expect tab.texts(css(".song .title")) == ["Encore No. 42"]
+    and tab.count(css("#stage .ring")) == 15
+  friend = open_tab(tab.address(), browser: "friend")
+  outline = css("#stage [data-flash='3'] .outline")
+  expect friend.attribute(outline, "points") == tab.attribute(outline, "points")
+}
+
+test "a link to a song that doesn't exist says so" {
+  tab = open_tab("/?song=encore-0")
+  expect tab.is_visible("That song isn't in the setlist, so here's another.")
+  expect tab.address() == "/?song=step_up"
+}
+
+test "two tabs share the swings, and Undo in one can't erase the other's work" {
+  (first, second) = (open_tab("/"), open_tab("/"))
+  first.click("More rope for Ash")
+  second.click("More rope for Eli")
+  for tab in [first, second] {
+    expect setting_of(tab, 1) == "3.1 m 25°" and setting_of(tab, 5) == "4.7 m 25°"
+  }
+
+  expect first.is_disabled("Undo") and not second.is_disabled("Undo")
+}
+
+test "the game can be played when nothing can be saved, or the save is spoiled" {
+  tab = open_tab("/")
+  tab.store(:local, "five-singers.career", `{"releases": {"step_up": [{"rope": 900}]}}`)
+  tab.reload()
+  tab.set_storage_full(true)
+  tab.click("More rope for Ash")
+  tab.click("More rope for Ash")
+  expect setting_of(tab, 1) == "3.2 m 25°"
+}
