@@ -4,6 +4,7 @@ import ./game
 import ./views/desk { Desk }
 import ./views/timeline { Timeline }
 import ./views/tools { Tools }
+import ./views/reviews { Reviews }
 import ./views/setlist { SongButton }
 import ./views/shots { ShotList }
 import ./views/stage { Stage }
@@ -27,6 +28,7 @@ view Page() {
         <ShotList/>
       </aside>
     </main>
+    if game.phase == :reviewing and game.show is some(show) { <Reviews show={show}/> }
     <toasts.ToastList/>
   </div>
 }

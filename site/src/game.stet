@@ -9,7 +9,7 @@ import ./saved
 
 pub const ticks_per_beat = 8
 
-pub type Phase = rigging | performing
+pub type Phase = rigging | performing | reviewing
 
 pub var song = song_in_address() else saved.career.next_song()
 pub live routine = @song.routine()
@@ -111,5 +111,5 @@ task play {
   }
 
   if @show is some(finished) { saved.record(@song, finished.score()) }
-  @phase = :rigging
+  @phase = :reviewing
 }

@@ -1,0 +1,66 @@
+// The expected scores and distances come from a separate program, which steps Newton's law.
+import test_tabs { BrowserTab, css, open_tab, wait }
+import ../testing { first_solution, rig_all }
+
+with test_tabs
+
+fn play_through(tab: BrowserTab) {
+  tab.set_frame_rate(4)
+  tab.click("Drop them!")
+  wait(12s)
+}
+
+test "a poor show is reported picture by picture" {
+  tab = open_tab("/?song=closer")
+  play_through(tab)
+  expect tab.texts(css("figcaption")) == [
+    "Rising diagonal, 34%. 0 of 5 on their marks. Eli was 4.9 m out.",
+    "Huddle, 42%. 1 of 5 on their marks. Ash was 3.4 m out.",
+  ]
+  expect tab.texts(css(".total")) == ["38%"] and tab.texts(css(".verdict")) == ["Silver takes 65%."]
+  expect tab.is_visible("Split rumors as band drifts apart") and tab.count(css(".record")) == 0
+  expect tab.is_focused("Back to the swings")
+  tab.press("escape")
+  expect tab.count(css(".paper")) == 0 and tab.texts(css(".shot .score")) == ["34%", "42%"]
+}
+
+test "a near miss goes gold" {
+  tab = open_tab("/?song=closer")
+  rig_all(tab, [(55, 53), (52, 47), (49, 37), (44, 37), (40, 41)])
+  play_through(tab)
+  expect tab.texts(css(".total")) == ["97%"] and tab.count(css(".paper .gold")) == 1
+  expect tab.texts(css(".verdict")) == ["“Come a Little Closer” goes gold. Platinum takes 100%."]
+}
+
+test "a perfect show goes platinum, and leads to the next song" {
+  tab = open_tab("/")
+  rig_all(tab, first_solution)
+  play_through(tab)
+  expect tab.texts(css("figcaption")) == ["Rising diagonal, 100%. All five on their marks."]
+  expect tab.count(css(".paper .platinum")) == 1
+  tab.press("enter")
+  expect tab.texts(css(".song .title")) == ["V for Valerie"] and tab.count(css(".paper")) == 0
+}
+
+test "a worse show doesn't lower the best score" {
+  tab = open_tab("/")
+  rig_all(tab, [(49, 36), (43, 31), (37, 28), (31, 29), (24, 10)])
+  play_through(tab)
+  tab.click("Back to the swings")
+  tab.click("Start over")
+  play_through(tab)
+  expect tab.texts(css(".total")) == ["37%"]
+  tab.click("Back to the swings")
+  expect tab.texts(css(".song .best")) == ["89%"]
+}
+
+test "a show that plays out in a hidden tab still has one picture for each marked beat" {
+  tab = open_tab("/?song=closer")
+  tab.click("Drop them!")
+  wait(2s)
+  tab.hide()
+  wait(5m)
+  tab.show()
+  wait(1s)
+  expect tab.count(css(".paper .photo")) == 2 and tab.texts(css(".total")) == ["38%"]
+}
