@@ -20,7 +20,7 @@
   --secondary: var(--rule);
   --accent: var(--rule);
   --muted: var(--rule);
-  --input: #6f60a8;
+  --input: #8878c2;
   --border: var(--rule);
   --muted-foreground: var(--dim);
 }

@@ -19,7 +19,8 @@ pub fn compose(seed: Int, pose_count: Int, attempts: Int) -> Routine {
 
   var rng = random.new(seed)
   routines = List.filled_by(attempts, _ => attempt(edit rng, pose_count))
-  routines.min_by(roughness) else panic("there were no attempts")
+  routines.min_by(routine => cost_of(routine.poses.map(pose => pose.places)).to_int_clamped())
+    else panic("there were no attempts")
 }
 
 // How far the least tidy pose is from its shape, in whole centimeters.
@@ -71,11 +72,30 @@ fn name_poses(formations: [Formation]) -> Naming {
   naming
 }
 
+// Rings that are closer than this, in centimeters, would hide each other's numbers on the stage.
+const elbow_room = 45
+
+fn crowding(formations: [Formation]) -> F64 {
+  spots = formations.flat_map(formation => formation[..])
+  var sum = 0.0
+  for i, spot in spots {
+    for other in spots[..i] {
+      if spot.squared_distance(other) < elbow_room * elbow_room {
+        sum += (F64(elbow_room) - spot.distance(other)).powi(2)
+      }
+    }
+  }
+
+  sum
+}
+
+fn cost_of(formations: [Formation]) -> F64 { name_poses(formations).cost + crowding(formations) }
+
 // Simulated annealing: it changes one swing at a time, and grows less willing to take a bad change.
 fn anneal(edit rng: Rng, flashes_ms: [Int]) -> Release {
   var release = [random_swing(edit rng); 5]
   var formations = flashes_ms.map(ms => formation_at(release, ms))
-  var cost = name_poses(formations).cost
+  var cost = cost_of(formations)
 
   for step in 0..steps_per_attempt {
     temperature = 1000.0 * (-2.5 * F64(step) / F64(steps_per_attempt)).exp()
@@ -83,7 +103,7 @@ fn anneal(edit rng: Rng, flashes_ms: [Int]) -> Release {
     swing = vary(edit rng, release[Int(singer)])
     var moved = formations
     for i, ms in flashes_ms { moved[i][Int(singer)] = spot_at(singer, swing, ms) }
-    moved_cost = name_poses(moved).cost
+    moved_cost = cost_of(moved)
     if rng.float() < ((cost - moved_cost) / temperature).exp() {
       release[Int(singer)] = swing
       (formations, cost) = (moved, moved_cost)

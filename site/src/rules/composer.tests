@@ -13,5 +13,5 @@ test "the poses are different shapes, on the first beats of bars" {
 
 test "the search finds poses that look like their names" {
   // A release that's picked at random is typically over a meter out.
-  for seed in 0..4 { expect roughness(compose(seed, 3, 8)) <= 35 }
+  for seed in 0..4 { expect roughness(compose(seed, 2, 6)) <= 30 }
 }

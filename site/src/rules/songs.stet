@@ -1,6 +1,6 @@
 // The songs: a tour of eight, and then numbered encores that are composed when they're asked for.
 import ./band { release_of }
-import ./composer { compose }
+import ./composer { compose, roughness }
 import ./routine { Cue, Routine, Tempo }
 import ./shape { Shape }
 
@@ -8,11 +8,11 @@ pub table Track | title: Str               | tempo: Tempo {
   step_up       | "Step Up to Me"          | 460
   valerie       | "V for Valerie"          | 520
   closer        | "Come a Little Closer"   | 500
-  halo          | "Halo, Goodbye"          | 470
-  top           | "Top of the Pile"        | 550
-  straight      | "Give It to Me Straight" | 460
-  falling       | "Falling for You"        | 520
-  strings       | "Strings Attached"       | 460
+  halo          | "Halo, Goodbye"          | 480
+  top           | "Top of the Pile"        | 580
+  straight      | "Give It to Me Straight" | 510
+  falling       | "Falling for You"        | 570
+  strings       | "Strings Attached"       | 500
 }
 
 // The tour's routines were picked from many thousands of the composer's attempts, for their tidy
@@ -21,22 +21,22 @@ table cues(track: Track) -> List<(Int, Shape)> {
   :step_up  => [(4, :climb)]
   :valerie  => [(8, :vee)]
   :closer   => [(8, :climb), (16, :huddle)]
-  :halo     => [(8, :zigzag), (16, :halo)]
-  :top      => [(8, :huddle), (16, :pyramid)]
+  :halo     => [(4, :zigzag), (12, :halo)]
+  :top      => [(4, :line), (12, :pyramid)]
   :straight => [(4, :line), (12, :vee), (20, :zigzag)]
-  :falling  => [(8, :huddle), (16, :vee), (24, :slide)]
-  :strings  => [(8, :climb), (16, :huddle), (20, :line), (28, :zigzag)]
+  :falling  => [(4, :line), (12, :slide), (20, :huddle)]
+  :strings  => [(4, :line), (8, :climb), (16, :huddle), (24, :zigzag)]
 }
 
 table swings(track: Track) -> [(Int, Int); 5] {
   :step_up  => [(49, 36), (43, 31), (37, 28), (31, 29), (24, 31)]
   :valerie  => [(44, 60), (47, 52), (52, 58), (44, 37), (36, 45)]
   :closer   => [(55, 53), (52, 47), (49, 37), (44, 37), (42, 41)]
-  :halo     => [(23, 51), (20, 54), (41, 43), (22, 20), (40, 39)]
-  :top      => [(26, 59), (27, 43), (33, 37), (44, 45), (42, 58)]
-  :straight => [(33, 41), (38, 45), (37, 42), (42, 60), (27, 23)]
-  :falling  => [(20, 28), (22, 57), (34, 54), (44, 58), (42, 52)]
-  :strings  => [(53, 47), (51, 30), (45, 33), (44, 30), (41, 32)]
+  :halo     => [(44, 49), (24, 32), (43, 45), (20, 29), (25, 43)]
+  :top      => [(34, 56), (24, 33), (38, 57), (23, 60), (31, 56)]
+  :straight => [(42, 50), (46, 52), (45, 45), (50, 60), (33, 34)]
+  :falling  => [(27, 52), (28, 46), (31, 51), (32, 57), (33, 54)]
+  :strings  => [(46, 60), (46, 60), (42, 54), (39, 53), (40, 60)]
 }
 
 fn choreography(track: Track) -> Routine {
@@ -55,8 +55,14 @@ pub type Song = tour(Track) | encore(EncoreNumber)
 pub fn Song.routine(self) -> Routine {
   match self {
     :tour(track) => choreography(track)
-    :encore(number) => compose(number, 3, 8)
+    :encore(number) => encore_routine(number)
   }
+}
+
+// Three tidy poses are hard to find in a moment, so an encore settles for two if it has to.
+fn encore_routine(number: EncoreNumber) -> Routine {
+  bold = compose(number, 3, 8)
+  if roughness(bold) <= 30 { bold } else { compose(number, 2, 6) }
 }
 
 pub fn Song.title(self) -> Text {

@@ -16,7 +16,25 @@ test "every song on the tour can be played perfectly, but not by leaving the swi
 }
 
 test "every pose on the tour looks like its name" {
-  for track in Track.all { expect composer.roughness(choreography(track)) <= 24 }
+  for track in Track.all { expect roughness(choreography(track)) <= 27 }
+}
+
+test "no ring on the tour hides another's number" {
+  for track in Track.all {
+    places = choreography(track).poses.flat_map(pose => pose.places[..])
+    for i, place in places {
+      expect places[..i].all(other => place.distance(other) >= 38.0)
+    }
+  }
+}
+
+test "an encore's poses look like their names, and can be played perfectly" {
+  for number in [1, 2, 42, 9999] {
+    song = Song.encore(number)
+    routine = song.routine()
+    expect roughness(routine) <= 30 and routine.poses.size >= 2
+    expect score_of(song, routine.solution) == 100
+  }
 }
 
 test "the tour leads into the encores, which go round" {

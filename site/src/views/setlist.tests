@@ -53,9 +53,9 @@ test "an encore's number gives a friend the same routine" {
   tab.type("Encore number", "42")
   tab.click("Play it")
   expect tab.texts(css(".song .title")) == ["Encore No. 42"]
-    and tab.count(css("#stage .ring")) == 15
+    and tab.count(css("#stage .ring")) == 10
   friend = open_tab(tab.address(), browser: "friend")
-  outline = css("#stage [data-flash='3'] .outline")
+  outline = css("#stage [data-flash='2'] .outline")
   expect friend.attribute(outline, "points") == tab.attribute(outline, "points")
 }
 
