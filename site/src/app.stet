@@ -4,6 +4,7 @@ import ./game
 import ./views/desk { Desk }
 import ./views/timeline { Timeline }
 import ./views/tools { Tools }
+import ./views/hints { Hints }
 import ./views/reviews { Reviews }
 import ./views/setlist { SongButton }
 import ./views/shots { ShotList }
@@ -26,6 +27,7 @@ view Page() {
       <aside>
         <DropButton/>
         <ShotList/>
+        <Hints/>
       </aside>
     </main>
     if game.phase == :reviewing and game.show is some(show) { <Reviews show={show}/> }

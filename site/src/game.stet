@@ -2,6 +2,7 @@
 import router
 import widgets/toasts
 import ./rig
+import ./rules/band { Release }
 import ./rules/forecast { pictures_for }
 import ./rules/show { Show }
 import ./rules/songs { Song }
@@ -9,7 +10,8 @@ import ./saved
 
 pub const ticks_per_beat = 8
 
-pub type Phase = rigging | performing | reviewing
+// A demonstration plays the release that the routine was made from, and isn't scored.
+pub type Phase = rigging | performing | demonstrating | reviewing
 
 pub var song = song_in_address() else saved.career.next_song()
 pub live routine = @song.routine()
@@ -24,7 +26,13 @@ pub var clock_ms = 0
 // How far into the song the band is being held, for a look. It's zero at the start.
 pub var rehearsal_tick = 0
 
-pub live is_playing = @phase == :performing
+pub live is_playing = @phase is :performing | :demonstrating
+
+pub live release_on_stage = if @is_playing and @show is some(show) {
+  show.release
+} else {
+  rig.release
+}
 
 // The pictures that the swings would give as they're set now.
 pub live forecast = pictures_for(@routine, rig.release)
@@ -89,15 +97,23 @@ pub fn toggle_pose(index: Int) {
   rehearse(if @rehearsed_pose == index { 0 } else { @routine.poses[index].beat * ticks_per_beat })
 }
 
-pub fn drop() {
+pub fn drop() { begin(:performing, copy rig.release) }
+
+pub fn demonstrate() { begin(:demonstrating, copy @routine.solution) }
+
+fn begin(next: Phase, release: Release) {
   if @is_playing { return }
   rehearse(0)
-  @show = Show(@routine, rig.release)
+  @show = Show(@routine, release)
   @clock_ms = -@count_in_ms
-  @phase = :performing
+  @phase = next
 }
 
-pub fn stop() { @phase = :rigging }
+// A demonstration's pictures are taken down, so that they can't pass for the player's.
+pub fn stop() {
+  if @phase == :demonstrating { @show = none }
+  @phase = :rigging
+}
 
 // The song follows the real clock, so slow frames or a hidden tab can't put it behind the music.
 task play {
@@ -110,6 +126,10 @@ task play {
     if edit @show is some(current) { current.advance_to(@clock_ms) }
   }
 
-  if @show is some(finished) { saved.record(@song, finished.score()) }
-  @phase = :reviewing
+  if @phase == :performing and @show is some(finished) {
+    saved.record(@song, finished.score())
+    @phase = :reviewing
+  } else {
+    stop()
+  }
 }

@@ -52,6 +52,17 @@ pub fn nudge(singer: Singer, rope: Int = 0, pull: Int = 0) {
   commit()
 }
 
+// The first hint for a singer gives him the choreographer's rope, and the second her pull too.
+pub fn take_hint() {
+  wanted = copy game.routine.solution[Int(@chosen)]
+  current = copy @release[Int(@chosen)]
+  adjust(
+    @chosen,
+    if current.rope == wanted.rope { wanted } else { Swing { ..current, rope: wanted.rope } },
+  )
+  commit()
+}
+
 pub fn start_over() {
   if game.is_playing { return }
   @draft = opening_release

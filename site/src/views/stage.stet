@@ -63,7 +63,7 @@ view Band() {
 
   <g class="band">
     for singer in @back_to_front {
-      swing = rig.release[Int(singer)]
+      swing = game.release_on_stage[Int(singer)]
       <Hanging
         singer={singer}
         length={swing.centimeters()}

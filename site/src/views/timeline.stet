@@ -23,7 +23,9 @@ pub view Timeline() {
       for tick in 0..@tick_count by beats_per_bar * game.ticks_per_beat {
         <path class="bar-line" d="M {tick} {-widest_sway} V {widest_sway}"/>
       }
-      for singer in Singer.all { <Wave singer={singer} swing={rig.release[Int(singer)]}/> }
+      for singer in Singer.all {
+        <Wave singer={singer} swing={game.release_on_stage[Int(singer)]}/>
+      }
     </svg>
     for i, _ in game.routine.poses key i {
       <span class="marker" style.left="{percent_at(game.routine.flash_ms(i))}%">

@@ -7,7 +7,9 @@ import ../rules/songs { opening_release }
 live filled = game.forecast.sum(picture => picture.filled_count())
 live marks = game.forecast.size * 5
 
-live advice: Text = if game.is_playing {
+live advice: Text = if game.phase == :demonstrating {
+  "This is the choreographer's own release. It isn't scored."
+} else if game.is_playing {
   "Hold tight, boys."
 } else if game.rehearsal_tick > 0 {
   "Rehearsing. Tune the swings from the desk, or press a singer to go back to the start."

@@ -1,0 +1,25 @@
+// Help from the choreographer, for a player who's stuck.
+import icons { Icon }
+import ../game
+import ../rig
+
+pub view Hints() {
+  live swing = rig.release[Int(rig.chosen)]
+  live wanted = game.routine.solution[Int(rig.chosen)]
+  live offer: Text = if @swing == @wanted {
+    "{rig.chosen.label} is set"
+  } else if @swing.rope == @wanted.rope {
+    "Hint: {rig.chosen.label}'s pull"
+  } else {
+    "Hint: {rig.chosen.label}'s rope"
+  }
+
+  <div class="hints">
+    <button id="hint" disabled={game.is_playing or @swing == @wanted} on.click={rig.take_hint()}>
+      <Icon name={icons.lightbulb}/>{@offer}
+    </button>
+    <button disabled={game.is_playing} on.click={game.demonstrate()}>
+      <Icon name={icons.eye}/>"Show me"
+    </button>
+  </div>
+}

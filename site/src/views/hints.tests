@@ -1,0 +1,51 @@
+import test_tabs { css, open_tab, wait }
+import ../testing { drawn_at, is_near, setting_of }
+
+with test_tabs
+
+test "hints give the chosen singer's rope and then his pull, and can be undone" {
+  tab = open_tab("/")
+  tab.click("Benji")
+  tab.click("Hint: Benji's rope")
+  expect setting_of(tab, 2) == "4.3 m 25°"
+  tab.click("Hint: Benji's pull")
+  expect setting_of(tab, 2) == "4.3 m 31°" and tab.is_disabled("Benji is set")
+  expect setting_of(tab, 1) == "3.0 m 25°"
+  tab.click("Undo")
+  expect setting_of(tab, 2) == "4.3 m 25°"
+}
+
+test "taking every hint solves an encore" {
+  tab = open_tab("/?song=encore-7")
+  for name in ["Ash", "Benji", "Cruz", "Dex", "Eli"] {
+    tab.click(name)
+    while not tab.is_disabled(css("#hint")) { tab.click(css("#hint")) }
+  }
+
+  tab.set_frame_rate(2)
+  tab.click("Drop them!")
+  wait(20s)
+  expect tab.texts(css(".total")) == ["100%"]
+}
+
+test "a demonstration is perfect, and leaves the player's swings and score alone" {
+  tab = open_tab("/")
+  tab.click("Show me")
+  wait(500ms)
+
+  // Ash is on 4.9 meters of rope, pulled back 36 degrees.
+  expect is_near(drawn_at(tab, "ash"), -528.0, 396.4)
+  wait(3s)
+  expect tab.texts(css(".shot .score")) == ["100%"]
+  wait(3s)
+  expect tab.count(css(".paper, .photo, .best")) == 0 and tab.is_visible("Drop them!")
+  expect is_near(drawn_at(tab, "ash"), -366.8, 271.9)
+}
+
+test "a demonstration that's stopped takes its pictures with it" {
+  tab = open_tab("/")
+  tab.click("Show me")
+  wait(3s)
+  tab.click("Stop")
+  expect tab.count(css(".photo")) == 0
+}
