@@ -1,6 +1,7 @@
 import icons { Icon }
 import widgets/toasts
 import ./game
+import ./speakers
 import ./views/desk { Desk }
 import ./views/timeline { Timeline }
 import ./views/tools { Tools }
@@ -16,6 +17,14 @@ view Page() {
     <header>
       <h1>"Five Singers " <span>"on Swings"</span></h1>
       <SongButton/>
+      <button
+        class="ghost icon end"
+        aria-label="Sound"
+        aria-pressed={not speakers.is_muted}
+        on.click={speakers.toggle()}
+      >
+        <Icon name={if speakers.is_muted { icons.volume_x } else { icons.volume_2 }}/>
+      </button>
     </header>
     <main>
       <div class="floor">
