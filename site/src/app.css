@@ -14,4 +14,6 @@ h1 span { color: #ff6fae }
 main { display: grid; grid-template-columns: minmax(0, 1fr) 17rem; gap: 0.75rem }
 .floor, aside { display: flex; flex-direction: column; gap: 0.5rem; min-width: 0 }
 
+.primer { padding: 0.75rem 0.25rem }
+
 .drop { min-height: 3.25rem; font: italic 800 1.25rem var(--font-heading) }

@@ -1,10 +1,12 @@
 import icons { Icon }
 import widgets/toasts
 import ./game
+import ./keys
 import ./speakers
 import ./views/desk { Desk }
 import ./views/timeline { Timeline }
 import ./views/tools { Tools }
+import ./views/help { HelpButton, Steps }
 import ./views/hints { Hints }
 import ./views/reviews { Reviews }
 import ./views/setlist { SongButton }
@@ -12,7 +14,7 @@ import ./views/shots { ShotList }
 import ./views/stage { Stage }
 
 view Page() {
-  <div class="hall dark">
+  <div class="hall dark" on.keydown={keys.press(event)}>
     <title>"{game.song.title()} · Five Singers on Swings"</title>
     <header>
       <h1>"Five Singers " <span>"on Swings"</span></h1>
@@ -25,6 +27,7 @@ view Page() {
       >
         <Icon name={if speakers.is_muted { icons.volume_x } else { icons.volume_2 }}/>
       </button>
+      <HelpButton/>
     </header>
     <main>
       <div class="floor">
@@ -37,6 +40,7 @@ view Page() {
         <DropButton/>
         <ShotList/>
         <Hints/>
+        if game.routine.poses.size == 1 { <div class="primer"><Steps/></div> }
       </aside>
     </main>
     if game.phase == :reviewing and game.show is some(show) { <Reviews show={show}/> }
@@ -46,11 +50,7 @@ view Page() {
 
 // One button does both jobs, so that it keeps the keyboard's focus through a show.
 view DropButton() {
-  <button
-    class="drop"
-    class.primary={not game.is_playing}
-    on.click={if game.is_playing { game.stop() } else { game.drop() }}
-  >
+  <button class="drop" class.primary={not game.is_playing} on.click={game.drop_or_stop()}>
     if game.is_playing {
       <Icon name={icons.square}/>"Stop"
     } else {

@@ -97,7 +97,9 @@ pub fn toggle_pose(index: Int) {
   rehearse(if @rehearsed_pose == index { 0 } else { @routine.poses[index].beat * ticks_per_beat })
 }
 
-pub fn drop() { begin(:performing, copy rig.release) }
+pub fn drop_or_stop() {
+  if @is_playing { stop() } else { begin(:performing, copy rig.release) }
+}
 
 pub fn demonstrate() { begin(:demonstrating, copy @routine.solution) }
 

@@ -47,8 +47,8 @@ pub fn cancel() {
   @grip = none
 }
 
-pub fn nudge(singer: Singer, rope: Int = 0, pull: Int = 0) {
-  adjust(singer, @release[Int(singer)].nudged(rope: rope, pull: pull))
+pub fn nudge(rope: Int, pull: Int) {
+  adjust(@chosen, @release[Int(@chosen)].nudged(rope: rope, pull: pull))
   commit()
 }
 

@@ -1,6 +1,7 @@
 // The rigger's desk, with a strip of controls for each singer.
 import icons { Icon }
 import ../game
+import ../keys
 import ../rig
 import ../rules/band { Singer }
 import ../rules/swing { furthest_pull, longest_rope, shortest_rope }
@@ -78,6 +79,7 @@ view Fader(owner: Str, name: Str, reading: Str, low: Int, high: Int, setting: In
       max={high}
       value={setting}
       on.input={on.move(value)}
+      on.keydown={keys.keep_arrows(event)}
       on.change={rig.commit()}
     />
   </div>

@@ -1,6 +1,7 @@
 // The song from left to right, with each singer's sway drawn as a wave. It's also a slider, for
 // rehearsing any moment.
 import ../game
+import ../keys
 import ../rig
 import ../rules/band { Singer, spot_at }
 import ../rules/routine { beats_per_bar }
@@ -41,6 +42,7 @@ pub view Timeline() {
       max={@tick_count}
       disabled={game.is_playing}
       value={game.rehearsal_tick}
+      on.keydown={keys.keep_arrows(event)}
       on.input={game.rehearse(value)}
     />
   </div>

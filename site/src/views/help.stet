@@ -1,0 +1,55 @@
+// How to play.
+import icons { Icon }
+import widgets/dialog
+import widgets/shortcuts
+import ../keys
+import ../rules/career { Disc }
+import ../rules/picture { mark_radius }
+
+pub view Steps() {
+  <ol class="steps">
+    <li><b>"Pull a singer back. "</b>"Drag him down for more rope, and left for a wider swing."</li>
+    <li>
+      <b>"Land his dots in the rings. "</b>
+      "Dot 1 is where he'll be at flash 1, and it can take any ring marked 1."
+    </li>
+    <li><b>"Drop all five at once. "</b>"There are no motors, so the rest is up to gravity."</li>
+  </ol>
+}
+
+pub view HelpButton() {
+  var is_open = false
+
+  <button class="ghost icon" aria-label="How to play" on.click={@is_open = true}>
+    <Icon name={icons.circle_question_mark}/>
+  </button>
+  if @is_open { <Help on.close={@is_open = false}/> }
+}
+
+view Help(on.close) {
+  live discs = Disc.all.map(disc => "{disc.name} at {disc.least_score}%").join(", ")
+
+  <dialog.Dialog class="help" aria-label="Help" on.close={on.close()}>
+    <header>
+      <h2>"How to play"</h2>
+      <button class="ghost icon" aria-label="Close" on.click={on.close()}>
+        <Icon name={icons.x}/>
+      </button>
+    </header>
+    <div class="parts">
+      <div>
+        <Steps/>
+        <h3>"Stuck?"</h3>
+        <p>
+          "Set his rope first, so that his dotted arc runs through a ring of each number. Then tune his pull. A longer rope swings more slowly, and a wide swing takes slightly longer than a narrow one."
+        </p>
+        <p>"Press a pose's card, or slide along the waves, to rehearse that moment."</p>
+        <h3>"The score"</h3>
+        <p>
+          "Each picture matches its five rings to five different singers, in the way that scores best. A singer within {mark_radius} cm gets full marks. The pictures are averaged, and a song goes {@discs}. Every song can reach 100%."
+        </p>
+      </div>
+      <shortcuts.Sheet class="keys" commands={keys.commands}/>
+    </div>
+  </dialog.Dialog>
+}
