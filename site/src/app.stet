@@ -34,7 +34,7 @@ view Page() {
         <Stage/>
         <Timeline/>
         <Tools/>
-        <Desk/>
+        <div class="desk-space"><Desk/></div>
       </div>
       <aside>
         <DropButton/>

@@ -30,3 +30,28 @@ test "stopping puts the band back at the start" {
   wait(1s)
   expect is_near(drawn_at(tab, "ash"), -366.8, 271.9) and tab.is_visible("Drop them!")
 }
+
+test "the busiest song fits a laptop, and doesn't spill sideways on a phone" {
+  tab = open_tab("/?song=strings")
+  expect tab.bounding_box(css(".hall")).height <= 805.0
+  hints = tab.bounding_box("Show me")
+  expect hints.y + hints.height <= 800.0
+  for width in [320, 390, 768, 900] {
+    tab.resize(width, 800)
+    expect not tab.overflows_horizontally(css("html"))
+  }
+}
+
+test "on a phone, a face brings up that singer's controls" {
+  tab = open_tab("/")
+  tab.resize(390, 800)
+  expect tab.is_visible("Ash's rope") and not tab.is_visible("Dex's rope")
+  tab.tap("Dex")
+  tab.tap("More rope for Dex")
+  expect tab.value("Dex's rope") == "43" and not tab.is_visible("Ash's rope")
+}
+
+test "nothing that's pressed at random breaks the page" {
+  set_time_limit(120s)
+  open_tab("/?song=closer").run_random_steps(60)
+}

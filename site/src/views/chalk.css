@@ -12,7 +12,6 @@ text { font: 800 26px var(--font-heading); text-anchor: middle; dominant-baselin
 .ring.filled circle { fill: var(--singer); filter: drop-shadow(0 0 10px var(--singer)) }
 .ring.filled text { fill: var(--night) }
 
-.speck { stroke: var(--night); stroke-width: 2 }
 .dot circle { stroke: var(--night); stroke-width: 3 }
 .dot text { fill: var(--night); font-size: 23px }
 

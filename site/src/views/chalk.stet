@@ -1,5 +1,5 @@
-// The marks that help with rigging: a ring for each place in a pose, and a dot for where each
-// singer will be at each flash.
+// The marks that help with rigging: a ring for each place in a pose, and a dot for where the
+// chosen singer will be at each flash.
 import ../game
 import ../rig
 import ../rules/band { Singer, Spot }
@@ -10,18 +10,23 @@ import ../rules/swing { Swing, furthest_pull }
 pub view Chalk() {
   <g class="chalk">
     for i, picture in game.forecast key i {
-      <g
-        class="flash"
-        class.faint={game.rehearsed_pose is some(other) and other != i}
-        data-flash={i + 1}
-      >
+      <g class.faint={is_out_of_focus(i)} data-flash={i + 1}>
         <Outline pose={game.routine.poses[i]}/>
         <Rings number={i + 1} picture={picture}/>
-        <Dots number={i + 1} picture={picture}/>
+      </g>
+    }
+    // The dots come last, so that no ring can cover one.
+    for i, picture in game.forecast key i {
+      spot = picture.singers[Int(rig.chosen)]
+      <g class="dot" class.faint={is_out_of_focus(i)} transform="translate({spot.x} {spot.y})">
+        <circle r="17" fill={rig.chosen.color}/>
+        <text>{i + 1}</text>
       </g>
     }
   </g>
 }
+
+fn is_out_of_focus(pose: Int) -> Bool { game.rehearsed_pose is some(other) and other != pose }
 
 pub view Outline(pose: Pose) {
   live points = pose.shape.outline(pose.places).map(spot => "{spot.x},{spot.y}").join(" ")
@@ -46,19 +51,6 @@ view Rings(number: Int, picture: Picture) {
       <text>{number}</text>
     </g>
   }
-}
-
-view Dots(number: Int, picture: Picture) {
-  live chosen_spot = picture.singers[Int(rig.chosen)]
-
-  for singer in Singer.all if singer != rig.chosen and not picture.has_landed(singer) {
-    spot = picture.singers[Int(singer)]
-    <circle class="speck" cx={spot.x} cy={spot.y} r="6" fill={singer.color}/>
-  }
-  <g class="dot" transform="translate({@chosen_spot.x} {@chosen_spot.y})">
-    <circle r="17" fill={rig.chosen.color}/>
-    <text>{number}</text>
-  </g>
 }
 
 // The path that a singer will sweep, inside the widest one that his rope allows.

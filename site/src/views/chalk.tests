@@ -23,8 +23,17 @@ test "a ring lights up when a dot lands in it, and the coach keeps count" {
   expect numbers_in(tab, ".ring.filled", "transform") == [171.0, 328.0]
   tab.type("Ash's rope", "49")
   tab.type("Ash's pull", "36")
-  expect tab.count(css(".ring.filled")) == 2 and tab.count(css(".speck")) == 3
+  expect tab.count(css(".ring.filled")) == 2
   expect tab.texts(css(".coach")) == ["2 of 5 marks filled. Any singer can take any ring."]
   rig_all(tab, first_solution)
   expect tab.texts(css(".coach")) == ["Every mark is filled. Drop them!"]
+}
+
+test "each flash has its own rings and dot, and rehearsing one fades the others" {
+  tab = open_tab("/?song=closer")
+  expect tab.texts(css(".dot")) == ["1", "2"]
+  expect numbers_in(tab, ".dot:last-child", "transform") == [-219.0, 299.0]
+  expect numbers_in(tab, "[data-flash='2'] .filled", "transform") == [-46.0, 407.0]
+  tab.click(css(".shots li:last-child .shot"))
+  expect tab.texts(css(".dot.faint")) == ["1"] and tab.count(css("[data-flash='1'].faint")) == 1
 }

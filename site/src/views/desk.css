@@ -27,10 +27,22 @@
 .caption { color: var(--dim); font-size: 0.8rem; text-transform: capitalize }
 .reading { min-width: 2.9rem; font-size: 0.85rem; font-variant-numeric: tabular-nums; text-align: center }
 .fader button { width: 1.5rem; min-width: 0; height: 1.5rem; min-height: 0; padding: 0 }
-.fader input { grid-column: 1 / -1; width: 100%; height: 1rem; min-height: 0; margin: 0; background: none; appearance: none; cursor: pointer }
-.fader input::-webkit-slider-runnable-track { height: 4px; border-radius: 2px; background: var(--input) }
-.fader input::-moz-range-track { height: 4px; border-radius: 2px; background: var(--input) }
-.fader input::-webkit-slider-thumb { width: 16px; height: 16px; margin-top: -6px; border: 0; border-radius: 50%; background: var(--singer); appearance: none }
-.fader input::-moz-range-thumb { width: 16px; height: 16px; border: 0; border-radius: 50%; background: var(--singer) }
+.fader input { grid-column: 1 / -1; width: 100%; height: 1rem; min-height: 0; margin: 0; --ring: var(--singer) }
 
 .period { margin: 0.1rem 0 0; color: var(--dim); font-size: 0.72rem; font-variant-numeric: tabular-nums }
+
+/* A narrow desk has a row of faces, over the controls of whoever is chosen. */
+@container desk (max-width: 47rem) {
+  .desk { gap: 0.35rem }
+  .strip { display: contents }
+  .name { grid-row: 1; justify-content: center; gap: 0.1rem; padding: 0.3rem 0; border: 2px solid transparent; border-radius: var(--radius); background: var(--panel) }
+  .chosen .name { border-color: var(--singer) }
+  .name small, .faders { display: none }
+  .chosen .faders { display: grid; grid-area: 2 / 1 / 3 / -1; grid-template-columns: 1fr 1fr; gap: 0 1rem; padding: 0.3rem 0.6rem; border-radius: var(--radius); background: var(--panel) }
+  .fader button { width: 2.1rem; height: 2.1rem }
+  .fader input { height: 1.6rem }
+}
+
+@container desk (max-width: 28rem) {
+  .name { flex-direction: column; font-size: 0.8rem }
+}

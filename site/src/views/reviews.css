@@ -2,6 +2,7 @@
   --record-size: 4.5rem;
   width: min(46rem, 100vw - 1.5rem);
   max-width: none;
+  padding-bottom: 0;
   border: 0;
   border-radius: 4px;
   background: #fbf7ee;
@@ -32,7 +33,8 @@ figcaption { margin-top: 0.3rem; color: inherit; font: 0.85rem / 1.3 Georgia, se
 figure :global(svg) { max-height: 46dvh }
 .pairs :global(svg) { max-height: 23dvh }
 
-footer { display: flex; justify-content: end; gap: 0.5rem; margin-top: 1rem }
+/* The buttons stay in sight, or else focusing one would scroll a long paper past its headline. */
+footer { position: sticky; bottom: 0; display: flex; justify-content: end; gap: 0.5rem; margin: 0; padding-block: 0.9rem; background: inherit }
 footer button:not(.primary) { background: #e9e1d2; color: inherit }
 
 @media (max-width: 40rem) {

@@ -1,4 +1,4 @@
-.song { min-width: 0; font-size: 1rem; font-weight: 700 }
+.song { flex: 0 1 auto; min-width: 0; font-size: 1rem; font-weight: 700 }
 .title { overflow: hidden; text-overflow: ellipsis; white-space: nowrap }
 
 header { display: flex; align-items: center; justify-content: space-between }
@@ -17,3 +17,8 @@ h2, h3 { margin: 0; font-family: var(--font-heading); font-style: italic; font-w
 .encores p { margin: 0; color: var(--dim) }
 .choices { display: flex; flex-wrap: wrap; gap: 0.5rem }
 .choices input { flex: 1; width: 5rem }
+
+@media (max-width: 32rem) {
+  .song { gap: 0.25rem; padding-inline: 0.5rem; font-size: 0.85rem }
+  .song > :global(svg:first-child) { display: none }
+}

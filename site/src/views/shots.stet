@@ -4,7 +4,7 @@ import ../rules/routine { Pose }
 import ./photo { Photo, Sketch }
 
 pub view ShotList() {
-  <ol class="shots" aria-label="The poses" class.many={game.routine.poses.size > 2}>
+  <ol class="shots" aria-label="The poses">
     for i, pose in game.routine.poses key i { <Shot index={i} pose={pose}/> }
   </ol>
 }

@@ -20,6 +20,8 @@ svg:not(.locked, .holding) :global(.rider) { cursor: grab }
   pointer-events: none;
 }
 
+.rigging .waiting { opacity: 0.68 }
+.trail { fill: none; stroke-width: 46; stroke-linecap: round; stroke-linejoin: round; opacity: 0.2 }
 .next-pose { opacity: 0.8 }
 
 /* Flashes are always more than a second apart, and are left out for anyone who asks for less motion. */
@@ -36,4 +38,9 @@ svg:not(.locked, .holding) :global(.rider) { cursor: grab }
 
 @keyframes appear {
   from { opacity: 0 }
+}
+
+/* On a phone, the stage stays in sight while the controls scroll under it. */
+@media (max-width: 54rem) and (orientation: portrait) {
+  .stage { position: sticky; top: 0; z-index: 1; margin-inline: -0.5rem; border-radius: 0 }
 }

@@ -1,7 +1,8 @@
 // The stage, as the audience and the camera see it.
 import ../game
 import ../rig
-import ../rules/band { Singer, Spot }
+import ../rules/band { Singer, Spot, spot_at }
+import ../rules/swing { Swing }
 import ./chalk { Arc, Chalk, EmptyRing, Outline }
 import ./figure { Hanging, Mood }
 import ./scenery { Backdrop, Crowd, Truss }
@@ -61,17 +62,32 @@ view Band() {
   live seconds = F64(game.stage_ms) / 1000.0
   live back_to_front = Singer.all.sorted_by(singer => singer == rig.chosen)
 
-  <g class="band">
+  <g class="band" class.rigging={not game.is_playing and game.rehearsal_tick == 0}>
     for singer in @back_to_front {
       swing = game.release_on_stage[Int(singer)]
-      <Hanging
-        singer={singer}
-        length={swing.centimeters()}
-        angle={swing.angle_at(@seconds)}
-        mood={@mood}
-      />
+      <g class.waiting={singer != rig.chosen}>
+        if game.is_playing {
+          <Trail singer={singer} swing={swing} ms={game.stage_ms}/>
+        }
+        <Hanging
+          singer={singer}
+          length={swing.centimeters()}
+          angle={swing.angle_at(@seconds)}
+          mood={@mood}
+        />
+      </g>
     }
   </g>
+}
+
+// A streak of light along the last third of a second of a singer's path.
+view Trail(singer: Singer, swing: Swing, ms: Int) {
+  live points = List
+    .filled_by(6, i => spot_at(singer, swing, max(ms - i * 66, 0)))
+    .map(spot => "{spot.x},{spot.y}")
+    .join(" ")
+
+  <polyline class="trail" stroke={singer.color} points={@points}/>
 }
 
 view NextPose() {
