@@ -58,3 +58,16 @@ test "the help gives the discs and the keys, which do nothing behind it" {
   tab.click("Close")
   expect tab.is_visible("Drop them!")
 }
+
+test "the keys still work when a show has disabled the control that had the focus" {
+  tab = open_tab("/")
+  tab.press_in("Benji's rope", "d")
+  wait(500ms)
+  expect tab.is_visible("Stop")
+  tab.press("d")
+  expect tab.is_visible("Drop them!")
+  tab.click("Show me")
+  wait(500ms)
+  tab.press("escape")
+  expect tab.is_visible("Drop them!")
+}

@@ -47,3 +47,10 @@ test "the tour leads into the encores, which go round" {
 test "a song's id leads back to it" (song: Song) { expect Song.from_id(song.id()) == song }
 
 expect Song.from_id(each("", "encore-", "encore-0", "encore-10000", "encore-x", "Valerie")) is none
+
+// Links and saved scores name an encore only by its number, so tuning the composer would change
+// what they mean.
+test "an encore stays the routine that it was" {
+  expect Song.encore(42).routine().solution
+    == release_of([(30, 15), (27, 27), (26, 32), (25, 55), (24, 56)])
+}

@@ -26,8 +26,8 @@
 .fader { display: grid; grid-template-columns: 1fr auto auto auto; align-items: center }
 .caption { color: var(--dim); font-size: 0.8rem; text-transform: capitalize }
 .reading { min-width: 2.9rem; font-size: 0.85rem; font-variant-numeric: tabular-nums; text-align: center }
-.fader button { width: 1.5rem; min-width: 0; height: 1.5rem; min-height: 0; padding: 0 }
-.fader input { grid-column: 1 / -1; width: 100%; height: 1rem; min-height: 0; margin: 0; --ring: var(--singer) }
+.fader button { z-index: 1; width: 1.5rem; min-width: 0; height: 1.5rem; min-height: 0; padding: 0 }
+.fader input { grid-column: 1 / -1; width: 100%; height: 1.5rem; min-height: 0; margin: -0.25rem 0; --ring: var(--singer) }
 
 .period { margin: 0.1rem 0 0; color: var(--dim); font-size: 0.72rem; font-variant-numeric: tabular-nums }
 
@@ -40,7 +40,8 @@
   .name small, .faders { display: none }
   .chosen .faders { display: grid; grid-area: 2 / 1 / 3 / -1; grid-template-columns: 1fr 1fr; gap: 0 1rem; padding: 0.3rem 0.6rem; border-radius: var(--radius); background: var(--panel) }
   .fader button { width: 2.1rem; height: 2.1rem }
-  .fader input { height: 1.6rem }
+  .fader button { z-index: auto }
+  .fader input { height: 1.6rem; margin: 0 }
 }
 
 @container desk (max-width: 28rem) {

@@ -39,6 +39,7 @@ footer button:not(.primary) { background: #e9e1d2; color: inherit }
 
 @media (max-width: 40rem) {
   .paper { --record-size: 2.5rem }
+  figure:not(:only-child) :global(svg) { max-height: 18dvh }
 }
 
 @media (prefers-reduced-motion: no-preference) {

@@ -16,8 +16,7 @@ table headline(disc: Disc?, score: Percent) -> Str {
 }
 
 fn next_goal(score: Percent) -> Text {
-  disc = Disc.all.first_where(disc => disc.least_score > score)
-    else return "Every singer hit every mark."
+  disc = Disc.all.first_where(disc => disc.least_score > score) else return "Every mark was hit."
   "{disc.label} takes {disc.least_score}%."
 }
 

@@ -49,3 +49,16 @@ test "a new drop starts with an empty camera" {
   tab.click("Drop them!")
   expect tab.count(css(".shot .photo")) == 0
 }
+
+// This song's flashes are 4 and 8 seconds after the drop, which is a second after the button.
+test "during a show, the stage has the rings of the pose that's coming" {
+  tab = open_tab("/?song=closer")
+  tab.set_frame_rate(10)
+  tab.click("Drop them!")
+  wait(4s)
+  expect numbers_in(tab, ".next-pose .outline", "points")[..2] == [-412.0, 522.0]
+  wait(3s)
+  expect numbers_in(tab, ".next-pose .outline", "points")[..2] == [-46.0, 407.0]
+  wait(3s)
+  expect tab.count(css(".next-pose")) == 0 and tab.texts(css(".shot .score")) == ["34%", "42%"]
+}
