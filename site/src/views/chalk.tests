@@ -37,3 +37,21 @@ test "each flash has its own rings and dot, and rehearsing one fades the others"
   tab.click(css(".shots li:last-child .shot"))
   expect tab.texts(css(".dot.faint")) == ["1"] and tab.count(css("[data-flash='1'].faint")) == 1
 }
+
+test "the coach counts every flash's marks" {
+  tab = open_tab("/?song=closer")
+
+  // Eli is 23 centimeters out at the first flash, and 51 at the second.
+  rig_all(tab, [(55, 53), (52, 47), (49, 37), (44, 37), (40, 41)])
+  expect tab.texts(css(".coach")) == ["9 of 10 marks filled. Any singer can take any ring."]
+}
+
+test "a ring has the color of whoever fills it" {
+  tab = open_tab("/")
+
+  // This puts Eli in the fourth place, which the choreographer gave to Dex.
+  tab.type("Eli's rope", "27")
+  tab.type("Eli's pull", "7")
+  fourth = css(".ring.filled[transform='translate(270 271)']")
+  expect tab.attribute(fourth, "style") == "--singer: #6ff0a8;"
+}

@@ -50,3 +50,15 @@ test "a drop from a rehearsal still begins at the first bar" {
   wait(500ms)
   expect is_near(drawn_at(tab, "ash"), -366.8, 271.9) and tab.count(css(".photo")) == 0
 }
+
+test "each flash has its own marker" {
+  tab = open_tab("/?song=closer")
+  expect tab.attribute(css(".marker:nth-of-type(1)"), "style") == "left: 40%;"
+  expect tab.attribute(css(".marker:nth-of-type(2)"), "style") == "left: 80%;"
+}
+
+test "in a demonstration, the waves are the choreographer's" {
+  tab = open_tab("/")
+  tab.click("Show me")
+  expect numbers_in(tab, ".wave[stroke='#5fd4ff']", "points")[..2] == [0.0, 528.0]
+}
