@@ -62,3 +62,19 @@ test "during a show, the stage has the rings of the pose that's coming" {
   wait(3s)
   expect tab.count(css(".next-pose")) == 0 and tab.texts(css(".shot .score")) == ["34%", "42%"]
 }
+
+// This song's flashes are 2, 4, 8 and 12 seconds after the drop, which is a second after the
+// button.
+test "the camera flashes once on every marked beat, and on no other" {
+  tab = open_tab("/?song=strings")
+  tab.set_frame_rate(10)
+  tab.click("Drop them!")
+  wait(1250ms)
+  for beat in 0..28 {
+    taken = [4, 8, 16, 24].count(marked => marked <= beat)
+    expect tab.count(css(".camera-flash")) == taken and tab.count(css(".shot .photo")) == taken
+    wait(500ms)
+  }
+
+  expect tab.is_visible("The Daily Scream") and tab.count(css(".camera-flash")) == 0
+}

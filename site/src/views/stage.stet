@@ -43,8 +43,9 @@ pub view Stage() {
       <Crowd is_cheering={game.is_playing}/>
     </svg>
     if game.is_playing and game.clock_ms < 0 { <CountIn/> }
-    if game.is_playing and game.pictures_taken > 0 {
-      <div class="camera-flash" key={game.pictures_taken}></div>
+    if game.is_playing {
+      // Each picture has its own flash, since an element's animation plays only when it appears.
+      for _picture in 0..game.pictures_taken { <div class="camera-flash"></div> }
     }
   </div>
 }
