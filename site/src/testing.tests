@@ -2,11 +2,32 @@
 import test_tabs { BrowserTab, css }
 
 // Where a singer is drawn, in centimeters, worked out from his swing's transforms.
-pub fn drawn_at(tab: BrowserTab, singer: Str) -> (F64, F64) {
-  swing = "#stage [data-singer={singer}]"
+pub fn drawn_at(tab: BrowserTab, singer: Str, inside: Str = "#stage") -> (F64, F64) {
+  swing = "{inside} [data-singer={singer}]"
   [hook, _, degrees] = numbers_in(tab, swing, "transform") else panic("no swing is drawn")
   [_, length] = numbers_in(tab, "{swing} .rider", "transform") else panic("no rider is drawn")
   (hook - length * degrees.to_radians().sin(), length * degrees.to_radians().cos())
+}
+
+const singers = ["ash", "benji", "cruz", "dex", "eli"]
+
+// Where the whole band is drawn, to the nearest centimeter, as in "-324,288 -251,314 …".
+pub fn band_in(tab: BrowserTab, selector: Str) -> Text {
+  singers
+    .map(singer => drawn_at(tab, singer, inside: selector))
+    .map(((x, y)) => "{x.round().to_int_clamped()},{y.round().to_int_clamped()}")
+    .join(" ")
+}
+
+// Who's striking the pose, with his fingers in the air.
+pub fn posing_in(tab: BrowserTab, selector: Str) -> Text {
+  singers
+    .filter(singer => tab.count(css("{selector} [data-singer={singer}] .finger")) > 0)
+    .join(" ")
+}
+
+pub fn outline_in(tab: BrowserTab, selector: Str) -> Text? {
+  tab.attribute(css("{selector} .outline"), "points")
 }
 
 pub fn is_near(point: (F64, F64), x: F64, y: F64, within: F64 = 1.0) -> Bool {
