@@ -30,7 +30,9 @@ pub fn adjust(singer: Singer, swing: Swing) {
   if game.is_playing { return }
   var next = @release
   next[Int(singer)] = swing
-  @draft = next
+
+  // A slider that ends where it began sends no change event, so nothing would end its draft.
+  @draft = if next == @committed { none } else { next }
   @chosen = singer
 }
 

@@ -63,6 +63,40 @@ test "a second finger can't steal a drag, or end it" {
   expect setting_of(tab, 3) == "5.0 m 37°" and setting_of(tab, 5) == "4.6 m 25°"
 }
 
+test "an interrupted touch gives up the drag, and the next touch starts afresh" {
+  tab = open_tab("/")
+  stage = css("#stage")
+  tab.finger_down(stage, -161.0, 344.0)
+  tab.finger_move(stage, -300.0, 400.0)
+  expect setting_of(tab, 3) == "5.0 m 37°"
+  tab.cancel_touch()
+  expect setting_of(tab, 3) == "3.8 m 25°" and tab.is_disabled("Undo")
+  tab.finger_down(stage, -161.0, 344.0, finger: 2)
+  tab.finger_move(stage, -200.0, 346.0, finger: 2)
+  tab.finger_up(finger: 2)
+  tab.reload()
+  expect setting_of(tab, 3) == "4.0 m 30°"
+}
+
+test "a slider that's slid away and back doesn't hide or erase another tab's work" {
+  (first, second) = (open_tab("/"), open_tab("/"))
+  slider = first.bounding_box("Ash's pull")
+  start = 8.0 + (slider.width - 16.0) * 25.0 / 60.0
+  first.point_at("Ash's pull", start, slider.height / 2.0)
+  first.pointer_down()
+  first.point_at("Ash's pull", slider.width - 1.0, slider.height / 2.0)
+  expect setting_of(first, 1) == "3.0 m 60°"
+  first.point_at("Ash's pull", start, slider.height / 2.0)
+  first.pointer_up()
+  expect setting_of(first, 1) == "3.0 m 25°"
+
+  second.click("More rope for Eli")
+  first.click("More rope for Benji")
+  for tab in [first, second] {
+    expect setting_of(tab, 2) == "3.5 m 25°" and setting_of(tab, 5) == "4.7 m 25°"
+  }
+}
+
 test "nothing can be changed while the band is in the air" {
   tab = open_tab("/")
   tab.click("Drop them!")
