@@ -12,6 +12,8 @@ pub table Disc | label: Str | least_score: Int {
 
 pub fn disc_for(score: Percent) -> Disc? {
   claim (result == :platinum) == (score == 100)
+  claim (result == :gold) == (85 <= score < 100)
+  claim (result == :silver) == (65 <= score < 85)
   claim (result is none) == (score < 65)
 
   Disc.all.last_where(disc => disc.least_score <= score)

@@ -37,6 +37,11 @@ pub fn Routine.new(solution: Release, tempo: Tempo, cues: [Cue]) -> Routine {
     every earlier in 0..later { cues[earlier].beat < cues[later].beat }
   }
 
+  claim result.solution == solution and result.tempo == tempo and result.poses.size == cues.size
+  claim every i, cue in cues {
+    result.poses[i].beat == cue.beat and result.poses[i].shape == cue.shape
+  }
+
   poses = cues.map(cue => Pose {
     beat: cue.beat,
     shape: cue.shape,

@@ -44,15 +44,27 @@ pub fn Show.advance_to(edit self, ms: Int) {
 pub fn Show.is_over(self) -> Bool {
   claim if result { @pictures.size == @routine.poses.size }
 
+  // The song ends four beats after its last marked one.
+  claim result == every pose in @routine.poses { (pose.beat + 4) * @routine.tempo <= @elapsed_ms }
+
   @elapsed_ms >= @routine.length_ms()
 }
 
 // The average of the pictures, rounded down. One that's still to be taken counts as zero.
 pub fn Show.score(self) -> Percent {
+  spec earned = @pictures.sum(picture => Int(picture.score))
+  claim result * @routine.poses.size <= earned < (result + 1) * @routine.poses.size
   claim (result == 100)
     == (@pictures.size == @routine.poses.size and @pictures.all(picture => picture.score == 100))
 
   @pictures.sum(picture => Int(picture.score)) / @routine.poses.size
+}
+
+// A show never earns a disc that none of its pictures did, or misses one that they all did.
+pub proof fn a_show_is_as_good_as_its_pictures(show: Show, goal: Percent) {
+  require show.is_over()
+  claim if show.pictures.all(picture => picture.score >= goal) { show.score() >= goal }
+  claim if show.pictures.all(picture => picture.score < goal) { show.score() < goal }
 }
 
 // Whoever finds the release that a routine was made from gets a perfect score.
