@@ -21,13 +21,31 @@ pub fn disc_for(score: Percent) -> Disc? {
 
 // Both maps are keyed by a song's id.
 pub type Career { releases: Map<Text, Release> = Map(), scores: Map<Text, Percent> = Map() }
+  // Nothing that's done to a career takes away anything that was earned.
+  claim every method {
+    every id, earlier in old @scores { @scores.get(id) is some(best) and best >= earlier }
+  }
+
 pub Career is Json
 
-pub fn Career.new() -> Career { Career {} }
+pub fn Career.new() -> Career {
+  claim every song: Song {
+    result.best(song) is none and result.release(song) == opening_release
+  }
+
+  Career {}
+}
 
 pub fn Career.release(self, song: Song) -> Release { @releases.get(song.id()) else opening_release }
 
 pub fn Career.set_release(edit self, song: Song, release: Release) {
+  claim @release(song) == release
+  claim every other: Song {
+    other == song or @release(other) == (old self).release(other)
+  }
+
+  claim identical(@scores, old @scores)
+
   @releases[song.id()] = release
 }
 
@@ -37,9 +55,8 @@ pub fn Career.disc(self, song: Song) -> Disc? { disc_for(try @best(song)) }
 
 pub fn Career.record(edit self, song: Song, score: Percent) {
   claim @best(song) == max(score, (old self).best(song) else 0)
-
-  // No show, however bad, takes away anything that was earned.
-  claim every id, earlier in old @scores { @scores.get(id) is some(best) and best >= earlier }
+  claim every other: Song { other == song or @best(other) == (old self).best(other) }
+  claim identical(@releases, old @releases)
 
   @scores[song.id()] = max(score, @best(song) else 0)
 }

@@ -92,3 +92,6 @@ pub fn Song.from_id(id: Str) -> Song? {
   number = try (try id.strip_prefix("encore-")).to_int()
   :encore(try EncoreNumber.of(number))
 }
+
+// So a link opens the song that it was made for, and no two songs share a saved score.
+pub proof fn an_id_leads_back(song: Song) { claim Song.from_id(song.id()) == song }

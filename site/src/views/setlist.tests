@@ -1,4 +1,4 @@
-import test_tabs { BrowserTab, css, open_tab, wait }
+import test_tabs { BrowserTab, css, open_blank_tab, open_tab, wait }
 import ../testing { first_solution, rig_all, setting_of }
 
 with test_tabs
@@ -74,6 +74,41 @@ test "two tabs share the swings, and Undo in one can't erase the other's work" {
   }
 
   expect first.is_disabled("Undo") and not second.is_disabled("Undo")
+}
+
+test "two tabs that play at once each keep their own song's score" {
+  (first, second) = (open_tab("/?song=step_up"), open_tab("/?song=closer"))
+  for tab in [first, second] {
+    tab.set_frame_rate(2)
+    tab.click("Drop them!")
+  }
+
+  wait(13s)
+  first.reload()
+  first.click("Setlist")
+  expect first.texts(css(".tracks .best")) == ["37%", "38%"]
+  expect first.texts(css(".tracks li:nth-child(3) .best")) == ["38%"]
+}
+
+test "a career that the first version saved still means the same" {
+  swings = [(20, 0), (34, 25), (38, 25), (42, 25), (55, 60)]
+    .map(((rope, pull)) => "\{\"rope\":{rope},\"pull\":{pull}}")
+    .join(",")
+  scores = `{"step_up":100,"valerie":84,"closer":85,"encore-42":64}`
+  tab = open_blank_tab()
+  tab.store(
+    :local,
+    "five-singers.career",
+    "\{\"releases\":\{\"encore-42\":[{swings}]},\"scores\":{scores}}",
+  )
+  tab.visit("/?song=encore-42")
+  expect setting_of(tab, 1) == "2.0 m 0°" and setting_of(tab, 5) == "5.5 m 60°"
+  expect tab.texts(css(".song .best")) == ["64%"] and tab.count(css(".record")) == 0
+  tab.click("Setlist")
+  expect tab.texts(css(".tracks .best")) == ["100%", "84%", "85%"]
+  for i, disc in ["platinum", "silver", "gold"] {
+    expect tab.count(css(".tracks li:nth-child({i + 1}) .{disc}")) == 1
+  }
 }
 
 test "the game can be played when nothing can be saved, or the save is spoiled" {
