@@ -35,6 +35,10 @@ pub fn spot_at(singer: Singer, swing: Swing, ms: Int) -> Spot {
 
 // All five swings are given the same time, since they're dropped together.
 pub fn formation_at(release: Release, ms: Int) -> Formation {
+  claim every singer: Singer {
+    result[Int(singer)] == spot_at(singer, release[Int(singer)], ms)
+  }
+
   [
     spot_at(:ash, release[0], ms),
     spot_at(:benji, release[1], ms),
@@ -51,6 +55,8 @@ fn whole(centimeters: F64) -> i16 {
 }
 
 pub fn Spot.squared_distance(self, other: Spot) -> Int {
+  claim result == (@x - other.x) * (@x - other.x) + (@y - other.y) * (@y - other.y)
+
   across = Int(@x) - other.x
   down = Int(@y) - other.y
   across * across + down * down

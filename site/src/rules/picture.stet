@@ -11,12 +11,18 @@ pub const full_points = 10_000
 const falloff = 70 * 70
 
 pub fn is_on_mark(place: Spot, singer: Spot) -> Bool {
+  claim result == (place.squared_distance(singer) <= 25 * 25)
+
   place.squared_distance(singer) <= mark_radius * mark_radius
 }
 
 pub fn points_for(place: Spot, singer: Spot) -> u16 {
   claim result <= full_points
   claim (result == full_points) == is_on_mark(place, singer)
+
+  // The points are halved between 74 and 75 centimeters out.
+  claim if place.squared_distance(singer) <= 74 * 74 { 2 * result > full_points }
+  claim if place.squared_distance(singer) >= 75 * 75 { 2 * result < full_points }
 
   excess = max(place.squared_distance(singer) - mark_radius * mark_radius, 0)
   u16(full_points * falloff / (falloff + excess))
@@ -96,10 +102,19 @@ pub fn Picture.singer_at(self, place: Int) -> Spot { @singers[Int(@casting[place
 
 pub fn Picture.is_filled(self, place: Int) -> Bool { is_on_mark(@places[place], @singer_at(place)) }
 
-pub fn Picture.filled_count(self) -> Int { [0, 1, 2, 3, 4].count(place => @is_filled(place)) }
+pub fn Picture.filled_count(self) -> Int {
+  claim result == range_list(0, 5).count(i => is_on_mark(@places[i], @singers[Int(@casting[i])]))
+  claim (result == 5) == (@score == 100)
+
+  [0, 1, 2, 3, 4].count(place => @is_filled(place))
+}
 
 // Whether a singer is on the mark that he was matched to.
 pub fn Picture.has_landed(self, singer: Singer) -> Bool {
+  claim result == any place in 0..5 {
+    @casting[place] == singer and is_on_mark(@places[place], @singers[Int(singer)])
+  }
+
   @casting.find(singer) is some(place) and @is_filled(place)
 }
 
