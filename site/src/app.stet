@@ -2,6 +2,9 @@ import icons { Icon }
 import widgets/toasts
 import ./game
 import ./keys
+import ./rules/career { Career }
+import ./rules/show { Show }
+import ./saved
 import ./speakers
 import ./views/desk { Desk }
 import ./views/timeline { Timeline }
@@ -12,6 +15,16 @@ import ./views/reviews { Reviews }
 import ./views/setlist { SongButton }
 import ./views/shots { ShotList }
 import ./views/stage { Stage }
+
+// A best score can't be taken back, so nothing saves one but the score of a show that has ended.
+claim before saved.record(_, score) {
+  any Show.score(scored) returned earned { earned == score and scored.is_over() }
+}
+
+// It's saved for the song that's open, and never for a demonstration.
+claim before saved.record(song, _) { song == game.song and game.phase == :performing }
+
+claim never uses Career.record except [saved.record]
 
 view Page() {
   <div class="hall dark" on.keydown={keys.press(event)}>

@@ -52,6 +52,12 @@ pub live pictures_taken = @show?.pictures.size else 0
 // "Five, six, seven, eight" is called on half beats.
 pub live count_in_ms = 2 * @routine.tempo
 
+// A show is always of the song that's open, which is where its score will be saved.
+tested claim if @show is some(show) { show.routine == @routine }
+
+// The camera keeps up with the clock that moves the band.
+tested claim if @is_playing { @show is some(show) and show.elapsed_ms == @stage_ms }
+
 fn song_in_address() -> Song? { Song.from_id(try router.query("song")) }
 
 pub fn go_to(next: Song) {

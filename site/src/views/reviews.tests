@@ -54,6 +54,19 @@ test "a worse show doesn't lower the best score" {
   expect tab.texts(css(".song .best")) == ["89%"]
 }
 
+test "a show that's stopped isn't scored, even after its last flash" {
+  tab = open_tab("/")
+  tab.set_frame_rate(4)
+  tab.click("Drop them!")
+  wait(4s)
+  expect tab.texts(css(".shot .score")) == ["37%"]
+  tab.click("Stop")
+  wait(5s)
+  expect tab.count(css(".paper, .best")) == 0
+  play_through(tab)
+  expect tab.count(css(".paper")) == 1 and tab.texts(css(".song .best")) == ["37%"]
+}
+
 test "a show that plays out in a hidden tab still has one picture for each marked beat" {
   tab = open_tab("/?song=closer")
   tab.click("Drop them!")
