@@ -57,6 +57,11 @@ test "an encore's number gives a friend the same routine" {
   friend = open_tab(tab.address(), browser: "friend")
   outline = css("#stage [data-flash='2'] .outline")
   expect friend.attribute(outline, "points") == tab.attribute(outline, "points")
+
+  // The browser composes what songs.tests pins, though those tests run as native code.
+  expect tab.attribute(outline, "points") == "-289,296 -234,245 -135,222 -70,163 45,140"
+  expect tab.texts(css(".shot .pose")) == ["Chorus line", "Rising diagonal"]
+  expect tab.texts(css(".shot .beat")) == ["Bar 3", "Bar 4"]
 }
 
 test "a link to a song that doesn't exist says so" {
