@@ -1,4 +1,4 @@
-import ./survey { check_encore, fingerprint, ring_gap, score_of, summary }
+import ./survey { fingerprint, is_within_limits, ring_gap, score_of, summary }
 
 test "every song on the tour can be played perfectly, but not by leaving the swings alone" {
   for track in Track.all {
@@ -62,10 +62,10 @@ test "an encore stays the routine that it was" {
     == "520|51/30 51/34 52/52 52/55 51/60|4:climb 12:line 20:huddle"
 }
 
-// slow/encores.tests does the same for them all.
+// slow/encores.stet does the same for them all.
 test "the first 200 encores stay the routines that they were, within README.md's limits" {
   set_time_limit(3m)
   routines = List.filled_by(200, i => Song.encore(i + 1).routine())
   expect fingerprint(routines) == "7a34942f7b1f7946"
-  for routine in routines { check_encore(routine) }
+  for routine in routines { expect is_within_limits(routine) }
 }

@@ -1,4 +1,4 @@
-// Helpers that describe and measure a routine, for songs.tests and slow/encores.tests.
+// Describes and measures a routine, for songs.tests and slow/encores.stet. The page doesn't use it.
 import codec
 import sha256
 import ./band { Release }
@@ -42,12 +42,13 @@ pub fn ring_gap(routine: Routine) -> F64 {
 }
 
 // What README.md says of every encore. The limits are those of the worst ones.
-pub fn check_encore(routine: Routine) {
-  poses = routine.poses
-  expect 2 <= poses.size <= 3 and Set.of(poses.map(pose => pose.shape)).size == poses.size
-  expect poses.all(pose => pose.beat % 4 == 0)
-  expect roughness(routine) <= if poses.size == 3 { 30 } else { 35 }
-  expect ring_gap(routine) >= 18.0
-  expect score_of(routine, routine.solution) == 100
-  expect score_of(routine, opening_release) <= 70
+pub fn is_within_limits(encore: Routine) -> Bool {
+  poses = encore.poses
+  2 <= poses.size <= 3
+    and Set.of(poses.map(pose => pose.shape)).size == poses.size
+    and poses.all(pose => pose.beat % 4 == 0)
+    and roughness(encore) <= (if poses.size == 3 { 30 } else { 35 })
+    and ring_gap(encore) >= 18.0
+    and score_of(encore, encore.solution) == 100
+    and score_of(encore, opening_release) <= 70
 }
