@@ -30,6 +30,15 @@ pub fn outline_in(tab: BrowserTab, selector: Str) -> Text? {
   tab.attribute(css("{selector} .outline"), "points")
 }
 
+// Whether a drawing has just these empty rings, which are given as an outline's points are.
+pub fn has_rings(tab: BrowserTab, selector: Str, points: Str) -> Bool {
+  places = Set.of(points.words().list())
+  tab.count(css("{selector} .empty-ring")) == places.size and places.all(place => {
+    (x, y) = place.cut(',')
+    tab.count(css("{selector} .empty-ring[cx='{x}'][cy='{y else ""}'][r='25']")) == 1
+  })
+}
+
 pub fn is_near(point: (F64, F64), x: F64, y: F64, within: F64 = 1.0) -> Bool {
   (point.0 - x).hypot(point.1 - y) <= within
 }

@@ -55,3 +55,14 @@ test "a ring has the color of whoever fills it" {
   fourth = css(".ring.filled[transform='translate(270 271)']")
   expect tab.attribute(fourth, "style") == "--singer: #6ff0a8;"
 }
+
+test "a ring has its flash's number and the mark's true size, and a dot has its singer's color" {
+  tab = open_tab("/?song=closer")
+  for flash in ["1", "2"] {
+    expect tab.texts(css("[data-flash='{flash}'] .ring")) == [flash; 5]
+  }
+
+  expect tab.count(css(".ring circle[r='25']")) == 10
+  tab.click("Eli")
+  expect tab.count(css(".dot circle[fill='#6ff0a8']")) == 2
+}

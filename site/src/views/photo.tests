@@ -1,6 +1,6 @@
 // The expected spots come from a separate program, which steps Newton's law.
 import test_tabs { BrowserTab, css, open_tab, wait }
-import ../testing { band_in, numbers_in, outline_in, posing_in, rig_all }
+import ../testing { band_in, has_rings, numbers_in, outline_in, posing_in, rig_all }
 
 with test_tabs
 
@@ -12,15 +12,6 @@ fn play_through(tab: BrowserTab) {
   tab.set_frame_rate(2)
   tab.click("Drop them!")
   wait(13s)
-}
-
-// Whether a drawing has just these empty rings, which are given as an outline's points are.
-fn has_rings(tab: BrowserTab, selector: Str, points: Str) -> Bool {
-  places = Set.of(points.words().list())
-  tab.count(css("{selector} .empty-ring")) == places.size and places.all(place => {
-    (x, y) = place.cut(',')
-    tab.count(css("{selector} .empty-ring[cx='{x}'][cy='{y else ""}'][r='25']")) == 1
-  })
 }
 
 test "each card asks for its own pose" {

@@ -62,3 +62,9 @@ test "in a demonstration, the waves are the choreographer's" {
   tab.click("Show me")
   expect numbers_in(tab, ".wave[stroke='#5fd4ff']", "points")[..2] == [0.0, 528.0]
 }
+
+test "each singer has his own wave" {
+  tab = open_tab("/")
+  at_the_flash = List.filled_by(5, i => numbers_in(tab, ".wave:nth-of-type({i + 1})", "points")[65])
+  expect at_the_flash == [114.0, -24.0, -157.0, -287.0, -413.0]
+}
