@@ -71,3 +71,23 @@ test "the keys still work when a show has disabled the control that had the focu
   tab.press("escape")
   expect tab.is_visible("Drop them!")
 }
+
+test "Redo does nothing while the band is in the air" {
+  tab = open_tab("/")
+  for key in ["down", "ctrl+z", "d", "ctrl+shift+z", "d"] { tab.press(key) }
+  expect setting_of(tab, 1) == "3.0 m 25°"
+  tab.press("ctrl+shift+z")
+  expect setting_of(tab, 1) == "3.1 m 25°"
+}
+
+test "holding a key repeats a nudge, but not the drop or the sound's switch" {
+  tab = open_tab("/")
+  for key in ["down", "m", "d"] {
+    tab.key_down(key)
+    tab.key_repeat(key)
+    tab.key_up(key)
+  }
+
+  expect setting_of(tab, 1) == "3.2 m 25°" and tab.is_visible("Stop")
+  expect tab.attribute("Sound", "aria-pressed") == "false"
+}

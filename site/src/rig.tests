@@ -1,5 +1,5 @@
 import test_tabs { css, open_tab }
-import ./testing { drawn_at, is_near, point_on_stage, setting_of }
+import ./testing { drawn_at, is_near, point_on_stage, rig_all, setting_of }
 
 with test_tabs
 
@@ -23,6 +23,14 @@ test "the steppers go one notch, and stop at the limits" {
   tab.type("Ash's rope", "55")
   tab.click("More rope for Ash")
   expect setting_of(tab, 1) == "5.5 m 24°"
+}
+
+// A routine may come from any setting, so one that can't be reached could make a song unplayable.
+test "the sliders reach every rope and pull" {
+  tab = open_tab("/")
+  rig_all(tab, [(20, 0), (55, 60), (20, 60), (55, 0), (21, 1)])
+  expect tab.texts(css(".reading"))
+    == ["2.0 m", "0°", "5.5 m", "60°", "2.0 m", "60°", "5.5 m", "0°", "2.1 m", "1°"]
 }
 
 test "Start over can be undone and redone" {
@@ -49,6 +57,16 @@ test "dragging a singer by his head sets his rope and pull, as one step" {
   expect setting_of(tab, 3) == "5.0 m 37°" and tab.texts(css(".chosen .name b")) == ["Cruz"]
   tab.click("Undo")
   expect setting_of(tab, 3) == "3.8 m 25°" and tab.is_disabled("Undo")
+}
+
+test "a right click doesn't pick a singer up" {
+  tab = open_tab("/")
+  point_on_stage(tab, -161.0, 344.0)
+  tab.right_click(css("#stage"))
+  expect tab.texts(css(".chosen .name b")) == ["Ash"]
+  point_on_stage(tab, -161.0, 344.0)
+  tab.pointer_down()
+  expect tab.texts(css(".chosen .name b")) == ["Cruz"]
 }
 
 test "a second finger can't steal a drag, or end it" {

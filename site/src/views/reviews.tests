@@ -24,6 +24,20 @@ test "a poor show is reported picture by picture" {
   expect tab.count(css(".paper")) == 0 and tab.texts(css(".shot .score")) == ["34%", "42%"]
 }
 
+test "a middling show goes silver, and one that falls short is told so" {
+  tab = open_tab("/?song=closer")
+  rig_all(tab, [(55, 53), (34, 25), (38, 25), (42, 25), (46, 25)])
+  play_through(tab)
+  expect tab.texts(css(".total")) == ["52%"] and tab.is_visible("Fans left hanging")
+  tab.click("Back to the swings")
+
+  // The pictures score 75 and 84, and the half point is dropped.
+  rig_all(tab, [(55, 53), (52, 47), (49, 37), (42, 25), (46, 25)])
+  play_through(tab)
+  expect tab.texts(css(".total")) == ["79%"] and tab.is_visible("Band gets into the swing of it")
+  expect tab.texts(css(".verdict")) == ["“Come a Little Closer” goes silver. Gold takes 85%."]
+}
+
 test "a near miss goes gold" {
   tab = open_tab("/?song=closer")
   rig_all(tab, [(55, 53), (52, 47), (49, 37), (44, 37), (40, 41)])

@@ -1,5 +1,5 @@
 import test_tabs { BrowserTab, css, open_blank_tab, open_tab, wait }
-import ../testing { first_solution, rig_all, setting_of }
+import ../testing { first_solution, point_on_stage, rig_all, setting_of }
 
 with test_tabs
 
@@ -31,6 +31,32 @@ test "changing songs in the middle of a show ends it, with no score" {
   expect tab.is_visible("Drop them!") and tab.count(css(".photo")) == 0
   tab.click("Setlist")
   expect tab.count(css(".best")) == 0
+}
+
+test "a drag or a rehearsal isn't carried over to another song" {
+  tab = open_tab("/?song=closer")
+  tab.type("Rehearse", "40")
+  pick(tab, "V for Valerie")
+  expect tab.value("Rehearse") == "0"
+  point_on_stage(tab, -161.0, 344.0)
+  tab.pointer_down()
+  point_on_stage(tab, -300.0, 400.0)
+  expect setting_of(tab, 3) == "5.0 m 37°"
+  tab.back()
+  tab.pointer_up()
+  expect tab.address() == "/?song=closer" and setting_of(tab, 3) == "3.8 m 25°"
+}
+
+test "the setlist names each song's own poses, and Surprise me picks different encores" {
+  tab = open_tab("/")
+  tab.click("Setlist")
+  expect tab.texts(css(".track small"))[..3]
+    == ["Rising diagonal", "The V", "Rising diagonal · Huddle"]
+  tab.click("Surprise me")
+  first = tab.address()
+  tab.click("Setlist")
+  tab.click("Surprise me")
+  expect first.starts_with("/?song=encore-") and tab.address() != first
 }
 
 test "a later visit picks up after the last disc" {
