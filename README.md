@@ -12,6 +12,10 @@ been tried only in Chromium.
     stet test           # runs the tests, some of them in Chromium
     stet release        # writes the site to site/dist
 
+After a change in site/src/rules, also check every encore, which takes a few minutes:
+
+    stet build slow/encores.stet -o tmp/encores && tmp/encores
+
 ## How to play
 
 1. **Drag a singer,** or use his sliders or the arrow keys. A rope is 2.0 to 5.5 m long, and can be
@@ -28,38 +32,74 @@ that nor a stopped show is scored.
 
 ## The rules that it keeps
 
-These are proved, for every input:
+### Proved, for every input
 
 - **Exactly one picture is taken on each marked beat,** and none on any other, however the frames
-  fall. It's of the band at that beat's own moment, and is compared with that beat's pose
-  (show.stet).
+  fall. It's of the band at that beat's own moment, and is compared with that beat's pose. The show
+  ends a bar after the last one (show.stet). The pictures that the chalk marks are drawn from are
+  those same ones (forecast.stet).
 - **Each place in a pose is matched to a different singer, and no other such matching scores
   higher** (casting.stet, picture.stet).
-- **Every routine is generated from a release that achieves it.** Playing that release to the end
-  scores 100% (routine.stet, show.stet).
+- **Every routine is generated from a release that achieves it.** It keeps the release, tempo, beats
+  and shapes that it was made from, and playing that release to the end scores 100% (routine.stet,
+  show.stet).
+- A singer within 25 cm of a place is on his mark, and earns its full points. They're halved between
+  74 and 75 cm, and being nearer never earns fewer. He counts as having landed just when he's on the
+  mark that he was matched to (band.stet, picture.stet).
 - A picture scores 100% just when all five places can be given different singers who are on their
-  marks, and a show does just when all its pictures do. Being nearer a place never earns fewer
-  points for it (picture.stet, show.stet).
-- Recording a score never lowers a best score (career.stet).
+  marks, and a show does just when all its pictures do (picture.stet, show.stet).
+- A show's score is the average of its pictures, rounded down. It's silver from 65%, gold from 85%
+  and platinum at 100% (show.stet, career.stet).
+- Recording a score keeps the better of it and that song's best, and changes nothing else. Setting a
+  song's swings changes nothing else either, and no method of a career lowers a score (career.stet).
+- Every song has an id of its own, which leads back to it from a link (songs.stet).
+- The page records a score only for a show that has ended, only under the song that's open, and
+  never during a demonstration (app.stet). This rests on Stet's experimental model of a page.
 
-The proofs take a singer's position, and the distance between two points, as the code works them
-out. Those are only tested, as is the rest:
+### Where the proofs stop
+
+They take where a swing puts its singer as the code works it out, and they say nothing about what's
+drawn or what the browser stores. That a routine has at least one marked beat, and that its beats
+are in order, is a condition of making one, which is checked at run time.
+
+### Only tested
 
 - The swings are true pendulums. Their formula is compared with Newton's law, stepped a millisecond
   at a time. Every setting is tried to see that a wider swing takes slightly longer.
-- "On his mark" means within 25 cm, and the points are halved at about 75 cm.
-- A pose looks like its name. That's checked for the whole tour, but for only a few encores, and
-  some encores are lopsided.
-- The page gives the rules the right swings and the right time, and draws and reports what they
-  return. Page tests read back positions, scores and captions, and compare them with figures from a
-  separate program.
-- Dragging, the keys, Undo, saving, two tabs at once, links and the phone's layout.
-- The times of the count-in, the shutter and the singers' notes. No test listens to the sound.
+- The page gives the rules the right song, swings and time. After every event in a page test, the
+  show is checked to be of the open song, and level with the stage's clock (game.stet).
+- The page draws and reports what the rules return. Page tests read back the band on stage, each
+  card, each photograph and who poses in it, the rings, the scores and the captions, and compare
+  them with figures from a separate program. They count one flash for each marked beat.
+- The sliders reach both ends of the ropes' and pulls' ranges, so any release can be set.
+- Dragging, an interrupted touch, the keys, Undo, saving, a spoiled save, two tabs at once, links
+  and the phone's layout.
+- The times of the count-in, the drum, the big chords, the shutter and the singers' notes.
+- **A link or a saved score always means the same routine.** The tests pin the tempo, swings, beats,
+  shapes and places of the tour and the first 200 encores, and slow/encores.stet pins all 9,999.
+  A change to the composer, the shapes or the swings' formula must leave those pins as they are.
+
+Nothing tests how the styles look, such as the flash's fade, and no test listens to the sound.
+
+### What holds of the songs
+
+Every song can reach 100%, but the encores are less tidy than the tour. These figures are tested.
+The encores' are for all 9,999, and come from slow/encores.stet, which `stet test` doesn't run.
+
+| | The tour | Every encore | Encores that miss the tour's limit |
+|-|-|-|-|
+| How far a pose is from its named shape, for a typical singer | at most 27 cm | at most 35 cm (No. 3567) | 2,935 |
+| The distance between two rings' centers | at least 38 cm | at least 18 cm (No. 4350) | 2,274 |
+| The score for untouched swings | under 60% | at most 70% (No. 9860) | 38, of which 8 go silver |
+
+So in some encores a pose is lopsided, or a ring partly hides another's number. 5,478 encores have
+two poses, and the rest have three. Nos. 1228 and 8384 happen to be the same routine.
 
 ## The code
 
 - site/src/rules has the rules, as plain values and functions. composer.stet searches for releases
-  that make tidy shapes, and songs.stet has the best that it found.
+  that make tidy shapes, and songs.stet has the best that it found. survey.stet measures routines
+  for the tests.
 - game.stet, rig.stet and saved.stet in site/src have the page's state, and keys.stet and
   speakers.stet have the keyboard and the sound.
 - site/src/views has what's drawn, with each file's styles and tests beside it.
