@@ -115,6 +115,19 @@ test "a slider that's slid away and back doesn't hide or erase another tab's wor
   }
 }
 
+test "a drag doesn't hide or erase what another tab does to another singer" {
+  (first, second) = (open_tab("/"), open_tab("/"))
+  point_on_stage(first, -161.0, 344.0)
+  first.pointer_down()
+  point_on_stage(first, -300.0, 400.0)
+  second.click("More rope for Eli")
+  expect setting_of(first, 5) == "4.7 m 25°"
+  first.pointer_up()
+  for tab in [first, second] {
+    expect setting_of(tab, 3) == "5.0 m 37°" and setting_of(tab, 5) == "4.7 m 25°"
+  }
+}
+
 test "nothing can be changed while the band is in the air" {
   tab = open_tab("/")
   tab.click("Drop them!")
