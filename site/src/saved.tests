@@ -1,0 +1,51 @@
+import random
+import test_tabs { BrowserTab, css, open_tab }
+import ./rules/band { Singer }
+import ./testing { drawn_at, point_on_stage, setting_of }
+
+with test_tabs
+
+fn settings_in(tab: BrowserTab) -> List<Text> { List.filled_by(5, i => setting_of(tab, i + 1)) }
+
+type Hold = drag | rope_slider | pull_slider
+
+// Moves a singer by a gesture that isn't finished. How far is from 0 to 1.
+fn hold(tab: BrowserTab, singer: Singer, how: Hold, far: F64) {
+  tab.click(singer.label)
+  if how == :drag {
+    (x, y) = drawn_at(tab, singer.name)
+    point_on_stage(tab, x, y)
+    tab.pointer_down()
+    point_on_stage(tab, F64(singer.hook) - 250.0 * far, 200.0 + 250.0 * far)
+  } else {
+    slider = "{singer.label}'s {if how == :rope_slider { "rope" } else { "pull" }}"
+    box = tab.bounding_box(slider)
+    tab.point_at(slider, box.width * far, box.height / 2.0)
+    tab.pointer_down()
+  }
+}
+
+test "a gesture in one tab changes only its own singer, however it ends" {
+  set_time_limit(120s)
+  var rng = random.new(1)
+  (holder, other) = (open_tab("/"), open_tab("/"))
+  for how in Hold.all {
+    for last_key in ["none", "d", "escape"] {
+      held = rng.below(5)
+      moved = Singer.all[(held + 1 + rng.below(4)) % 5]
+      at_first = setting_of(holder, held + 1)
+      hold(holder, Singer.all[held], how, 0.1 + 0.8 * rng.float())
+      as_held = setting_of(holder, held + 1)
+      hold(other, moved, Hold.all[rng.below(3)], 0.1 + 0.8 * rng.float())
+      other.pointer_up()
+      var wanted = settings_in(other)
+      wanted[held] = if last_key == "escape" { at_first } else { as_held }
+
+      if last_key != "none" { holder.press(last_key) }
+      holder.pointer_up()
+      if last_key == "d" { holder.click("Stop") }
+      expect as_held != at_first
+      expect settings_in(holder) == wanted and settings_in(other) == wanted
+    }
+  }
+}
