@@ -14,25 +14,30 @@ import ./rules/swing { Swing }
 data Grip { pointer: Int, singer: Singer, offset_x: F64, offset_y: F64 }
 
 pub var chosen = Singer.ash
-var draft: Release? = none
+
+// It has only the singers who've been moved, since another tab may be moving the rest.
+var draft: [Swing?; 5] = [none; 5]
 var grip: Grip? = none
 var history = History<Release>.new()
 
 live committed = saved.career.release(game.song)
-pub live release = @draft else @committed
+pub live release = with_draft(@committed)
 pub live is_dragging = @grip is not none
 pub live can_undo = @history.can_undo()
 pub live can_redo = @history.can_redo()
+
+fn with_draft(take release: Release) -> Release {
+  for i, moved in @draft { release[i] = moved else release[i] }
+  release
+}
 
 pub fn choose(singer: Singer) { @chosen = singer }
 
 pub fn adjust(singer: Singer, swing: Swing) {
   if game.is_playing { return }
-  var next = @release
-  next[Int(singer)] = swing
 
   // A slider that ends where it began sends no change event, so nothing would end its draft.
-  @draft = if next == @committed { none } else { next }
+  @draft[Int(singer)] = if swing == @committed[Int(singer)] { none } else { swing }
   @chosen = singer
 }
 
@@ -45,7 +50,7 @@ pub fn commit() {
 }
 
 pub fn cancel() {
-  @draft = none
+  @draft = [none; 5]
   @grip = none
 }
 
@@ -67,7 +72,7 @@ pub fn take_hint() {
 
 pub fn start_over() {
   if game.is_playing { return }
-  @draft = opening_release
+  for i, swing in opening_release { @draft[i] = swing }
   commit()
 }
 
