@@ -1,7 +1,7 @@
 import random
 import test_tabs { BrowserTab, css, open_tab }
 import ./rules/band { Singer }
-import ./testing { drawn_at, point_on_stage, setting_of }
+import ./testing { drawn_at, first_solution, point_on_stage, rig_all, setting_of }
 
 with test_tabs
 
@@ -48,4 +48,14 @@ test "a gesture in one tab changes only its own singer, however it ends" {
       expect settings_in(holder) == wanted and settings_in(other) == wanted
     }
   }
+}
+
+test "Start over can still be undone after another tab has worked on another song" {
+  (first, second) = (open_tab("/?song=step_up"), open_tab("/?song=closer"))
+  rig_all(first, first_solution)
+  first.click("Start over")
+  second.click("More rope for Eli")
+  expect not first.is_disabled("Undo")
+  first.click("Undo")
+  expect first.texts(css(".coach")) == ["Every mark is filled. Drop them!"]
 }
