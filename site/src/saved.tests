@@ -1,5 +1,5 @@
 import random
-import test_tabs { BrowserTab, css, open_tab }
+import test_tabs { BrowserTab, css, open_tab, wait }
 import ./rules/band { Singer }
 import ./testing { drawn_at, first_solution, point_on_stage, rig_all, setting_of }
 
@@ -58,4 +58,54 @@ test "Start over can still be undone after another tab has worked on another son
   expect not first.is_disabled("Undo")
   first.click("Undo")
   expect first.texts(css(".coach")) == ["Every mark is filled. Drop them!"]
+}
+
+type Move = step | start_over | undo | redo | other_song | other_score | same_song
+
+test "Undo and Redo retrace this tab's changes, until another tab changes the same swings" {
+  set_time_limit(120s)
+  var rng = random.new(1)
+  (tab, twin, stranger) = (open_tab("/"), open_tab("/"), open_tab("/?song=closer"))
+  twin.set_frame_rate(1)
+  var past = List<List<Text>>(), future = List<List<Text>>()
+  for _ in 0..80 {
+    before = settings_in(tab)
+    step = "More pull for {Singer.all[rng.below(5)].label}"
+    move = if rng.chance(0.3) { Move.step } else { Move.all[rng.below(Move.all.size)] }
+    match move {
+      :step | :start_over => {
+        button: Text = if move == :step { step } else { "Start over" }
+        if tab.is_disabled(button) { continue }
+        tab.click(button)
+        past.push(before)
+        future.clear()
+      }
+      :undo => {
+        wanted = past.pop() else continue
+        tab.click("Undo")
+        expect settings_in(tab) == wanted
+        future.push(before)
+      }
+      :redo => {
+        wanted = future.pop() else continue
+        tab.click("Redo")
+        expect settings_in(tab) == wanted
+        past.push(before)
+      }
+      :other_song => stranger.click(step)
+      :other_score => {
+        twin.click("Drop them!")
+        wait(7s)
+        twin.click("Back to the swings")
+      }
+      :same_song => {
+        twin.click(step)
+        past.clear()
+        future.clear()
+      }
+    }
+
+    expect tab.is_disabled("Undo") == past.is_empty()
+    expect tab.is_disabled("Redo") == future.is_empty()
+  }
 }
