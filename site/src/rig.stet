@@ -19,6 +19,7 @@ pub var chosen = Singer.ash
 var draft: [Swing?; 5] = [none; 5]
 var grip: Grip? = none
 var history = History<Release>.new()
+var last_saved: Release? = none
 
 live committed = saved.career.release(game.song)
 pub live release = with_draft(@committed)
@@ -46,7 +47,12 @@ pub fn commit() {
   cancel()
   if next == @committed { return }
   @history.record(@committed)
-  saved.set_release(game.song, next)
+  save(next)
+}
+
+fn save(release: Release) {
+  @last_saved = release
+  saved.set_release(game.song, release)
 }
 
 pub fn cancel() {
@@ -80,17 +86,22 @@ pub fn undo() {
   if game.is_playing { return }
   commit()
   var earlier = copy @committed
-  if @history.undo(edit earlier) { saved.set_release(game.song, earlier) }
+  if @history.undo(edit earlier) { save(earlier) }
 }
 
 pub fn redo() {
   if game.is_playing { return }
   commit()
   var later = copy @committed
-  if @history.redo(edit later) { saved.set_release(game.song, later) }
+  if @history.redo(edit later) { save(later) }
 }
 
 pub fn forget_history() { @history.clear() }
+
+// If another tab has changed this song's swings, Undo would erase its work.
+pub fn hear_other_tab() {
+  if @committed != @last_saved { forget_history() }
+}
 
 pub fn is_held_by(pointer: Int) -> Bool { @grip?.pointer == pointer }
 

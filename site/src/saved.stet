@@ -6,8 +6,7 @@ import ./rules/career { Career }
 import ./rules/picture { Percent }
 import ./rules/songs { Song }
 
-// Undo would otherwise erase what was done in another tab.
-live slot = storage.slot("five-singers.career", Career(), on.outside_change: rig.forget_history())
+live slot = storage.slot("five-singers.career", Career(), on.outside_change: rig.hear_other_tab())
 
 pub live career = @slot.value
 
