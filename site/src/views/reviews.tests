@@ -91,3 +91,13 @@ test "a show that plays out in a hidden tab still has one picture for each marke
   wait(1s)
   expect tab.count(css(".paper .photo")) == 2 and tab.texts(css(".total")) == ["38%"]
 }
+
+test "a show that plays out in a hidden tab is scored, even if that tab is never seen again" {
+  tab = open_tab("/?song=closer")
+  tab.click("Drop them!")
+  wait(2s)
+  tab.hide()
+  wait(5m)
+  tab.close()
+  expect open_tab("/?song=closer").texts(css(".song .best")) == ["38%"]
+}
