@@ -101,3 +101,23 @@ test "a show that plays out in a hidden tab is scored, even if that tab is never
   tab.close()
   expect open_tab("/?song=closer").texts(css(".song .best")) == ["38%"]
 }
+
+// The first song takes 4.6 seconds, with its count-in. Its flash comes at 2.76.
+test "a show is scored as its song ends, however few frames it gets, and whenever they stop" {
+  set_time_limit(120s)
+  for frame_rate in [1, 30] {
+    for hidden_at in [0ms, 500ms, 2s, 3500ms] {
+      browser = "{frame_rate} {hidden_at}"
+      (tab, watcher) = (open_tab("/", browser: browser), open_tab("/", browser: browser))
+      tab.set_frame_rate(frame_rate)
+      tab.click("Drop them!")
+      wait(hidden_at)
+      tab.hide()
+      wait(4400ms - hidden_at)
+      expect watcher.texts(css(".song .best")) == []
+      wait(1500ms)
+      expect watcher.texts(css(".song .best")) == ["37%"]
+      for each_tab in [tab, watcher] { each_tab.close() }
+    }
+  }
+}
