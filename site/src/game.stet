@@ -127,10 +127,11 @@ pub fn stop() {
 task play {
   run while @is_playing
 
-  drop_time = await Window.next_frame() + F64(@count_in_ms)
+  drop_time = Clock.monotonic() + @count_in_ms * 1ms
   while @show is some(playing) and not playing.is_over() {
-    now = await Window.next_frame()
-    @clock_ms = (now - drop_time).to_int_clamped()
+    // A hidden tab gets no frames, but its show still has to end and be scored.
+    await race(() => { _ = await Window.next_frame() }, () => await sleep(1s))
+    @clock_ms = (Clock.monotonic() - drop_time).ms()
     if edit @show is some(current) { current.advance_to(@clock_ms) }
   }
 
