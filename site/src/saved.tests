@@ -1,5 +1,5 @@
 import random
-import test_tabs { BrowserTab, css, open_tab, wait }
+import test_tabs { BrowserTab, css, open_blank_tab, open_tab, wait }
 import ./rules/band { Singer }
 import ./testing { drawn_at, first_solution, point_on_stage, rig_all, setting_of }
 
@@ -108,4 +108,13 @@ test "Undo and Redo retrace this tab's changes, until another tab changes the sa
     expect tab.is_disabled("Undo") == past.is_empty()
     expect tab.is_disabled("Redo") == future.is_empty()
   }
+}
+
+const spoiled_notice = "Your saved swings and scores couldn't be read, so you're starting afresh."
+
+test "a player whose save can't be read is told so" {
+  tab = open_blank_tab()
+  tab.store(:local, "five-singers.career", `{"scores":{"step_up":100,"halo":101}}`)
+  tab.visit("/")
+  expect tab.is_visible(spoiled_notice)
 }
