@@ -118,3 +118,31 @@ test "a player whose save can't be read is told so" {
   tab.visit("/")
   expect tab.is_visible(spoiled_notice)
 }
+
+test "whatever is saved, a best score is either shown or said to be lost, and its text is kept" {
+  set_time_limit(120s)
+  good = `{"scores":{"step_up":99,"halo":70},"releases":{"top":[{"rope":20,"pull":0},`
+    + `{"rope":34,"pull":25},{"rope":38,"pull":25},{"rope":42,"pull":25},{"rope":55,"pull":60}]}}`
+
+  // Each of these has one character left out, or one digit added. The first song's score is spared.
+  var texts: List<Text> = [good]
+  for i in 24..good.size by 7 {
+    texts += [good[..i] + good[i + 1..], good[..i] + "7" + good[i..]]
+  }
+
+  tab = open_blank_tab()
+  var lost = 0
+  for text in texts {
+    tab.store(:local, "five-singers.career", text)
+    tab.visit("/?song=step_up")
+    is_lost = tab.texts(css(".song .best")) != ["99%"]
+    expect tab.is_visible(spoiled_notice) == is_lost
+    if is_lost {
+      lost += 1
+      tab.click("More rope for Ash")
+      expect tab.stored(:local, "five-singers.career.unread") == text
+    }
+  }
+
+  expect 0 < lost < texts.size
+}
