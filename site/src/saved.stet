@@ -1,5 +1,6 @@
 // The player's career, which the browser keeps and every tab shares.
 import storage
+import widgets/toasts
 import ./rig
 import ./rules/band { Release }
 import ./rules/career { Career }
@@ -9,6 +10,16 @@ import ./rules/songs { Song }
 live slot = storage.slot("five-singers.career", Career(), on.outside_change: rig.hear_other_tab())
 
 pub live career = @slot.value
+
+task warn_of_loss {
+  run while @slot.is_unreadable
+
+  toasts.show(
+    "Your saved swings and scores couldn't be read, so you're starting afresh.",
+    kind: :warning,
+    duration: 0s,
+  )
+}
 
 pub fn set_release(song: Song, release: Release) {
   @slot.change(it => it.set_release(song, release))

@@ -130,9 +130,9 @@ test "whatever is saved, a best score is either shown or said to be lost, and it
     texts += [good[..i] + good[i + 1..], good[..i] + "7" + good[i..]]
   }
 
-  tab = open_blank_tab()
   var lost = 0
-  for text in texts {
+  for i, text in texts {
+    tab = open_blank_tab(browser: "{i}")
     tab.store(:local, "five-singers.career", text)
     tab.visit("/?song=step_up")
     is_lost = tab.texts(css(".song .best")) != ["99%"]
@@ -142,6 +142,8 @@ test "whatever is saved, a best score is either shown or said to be lost, and it
       tab.click("More rope for Ash")
       expect tab.stored(:local, "five-singers.career.unread") == text
     }
+
+    tab.close()
   }
 
   expect 0 < lost < texts.size
