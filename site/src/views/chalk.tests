@@ -1,5 +1,5 @@
 // The expected spots come from a separate program, which steps Newton's law.
-import test_tabs { css, open_tab }
+import test_tabs { BrowserTab, css, open_tab }
 import ../testing { first_solution, numbers_in, rig_all }
 
 with test_tabs
@@ -65,4 +65,15 @@ test "a ring has its flash's number and the mark's true size, and a dot has its 
   expect tab.count(css(".ring circle[r='25']")) == 10
   tab.click("Eli")
   expect tab.count(css(".dot circle[fill='#6ff0a8']")) == 2
+}
+
+// What's drawn later covers what's drawn earlier, and a circle has no text.
+fn has_numbers_on_top(tab: BrowserTab) -> Bool {
+  is_number = tab.texts(css(".ring circle, .chalk text:not(.dot text)")).map(text => text != "")
+  rings = tab.count(css(".ring"))
+  rings > 0 and is_number == List.filled_by(2 * rings, i => i >= rings)
+}
+
+test "a ring's number shows even where another ring is only 18 centimeters away" {
+  expect has_numbers_on_top(open_tab("/?song=encore-4350"))
 }
