@@ -1,5 +1,6 @@
 // The expected spots come from a separate program, which steps Newton's law.
 import test_tabs { BrowserTab, css, open_tab }
+import ../rules/songs { Song, Track }
 import ../testing { first_solution, numbers_in, rig_all }
 
 with test_tabs
@@ -76,4 +77,17 @@ fn has_numbers_on_top(tab: BrowserTab) -> Bool {
 
 test "a ring's number shows even where another ring is only 18 centimeters away" {
   expect has_numbers_on_top(open_tab("/?song=encore-4350"))
+}
+
+test "in any song, each ring has its flash's number at its center, above all the rings" {
+  for song in Track.all.map(track => Song.tour(track)) + [Song.encore(2), Song.encore(9999)] {
+    tab = open_tab("/?song={song.id()}")
+    expect has_numbers_on_top(tab)
+    for i, pose in song.routine().poses {
+      for place in pose.places {
+        at_place = "[transform='translate({place.x} {place.y})']"
+        expect tab.texts(css(".chalk text{at_place}, .ring{at_place} text")) == ["{i + 1}"]
+      }
+    }
+  }
 }
