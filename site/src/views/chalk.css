@@ -8,9 +8,11 @@ text { font: 800 26px var(--font-heading); text-anchor: middle; dominant-baselin
 
 .ring circle, .empty-ring { fill: #150b33d0; stroke: var(--chalk); stroke-width: 4 }
 .ring circle { transition: fill 0.15s }
-.ring text { fill: var(--chalk) }
 .ring.filled circle { fill: var(--singer); filter: drop-shadow(0 0 10px var(--singer)) }
-.ring.filled text { fill: var(--night) }
+
+/* A number is edged in its own ring's color, since it may lie over another ring. */
+.number { fill: var(--chalk); stroke: var(--night); stroke-width: 6; stroke-linejoin: round; paint-order: stroke }
+.number.lit { fill: var(--night); stroke: var(--singer) }
 
 .dot circle { stroke: var(--night); stroke-width: 3 }
 .dot text { fill: var(--night); font-size: 23px }

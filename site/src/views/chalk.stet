@@ -12,8 +12,12 @@ pub view Chalk() {
     for i, picture in game.forecast key i {
       <g class.faint={is_out_of_focus(i)} data-flash={i + 1}>
         <Outline pose={game.routine.poses[i]}/>
-        <Rings number={i + 1} picture={picture}/>
+        <Rings picture={picture}/>
       </g>
+    }
+    // Rings may overlap, so their numbers come after them all.
+    for i, picture in game.forecast key i {
+      <g class.faint={is_out_of_focus(i)}><Numbers number={i + 1} picture={picture}/></g>
     }
     // The dots come last, so that no ring can cover one.
     for i, picture in game.forecast key i {
@@ -39,7 +43,7 @@ pub view EmptyRing(place: Spot) {
 }
 
 // A ring takes the color of the singer who fills it.
-view Rings(number: Int, picture: Picture) {
+view Rings(picture: Picture) {
   for i, place in picture.places key i {
     <g
       class="ring"
@@ -48,8 +52,20 @@ view Rings(number: Int, picture: Picture) {
       transform="translate({place.x} {place.y})"
     >
       <circle r={mark_radius}/>
-      <text>{number}</text>
     </g>
+  }
+}
+
+view Numbers(number: Int, picture: Picture) {
+  for i, place in picture.places key i {
+    <text
+      class="number"
+      class.lit={picture.is_filled(i)}
+      style.--singer={picture.casting[i].color}
+      transform="translate({place.x} {place.y})"
+    >
+      {number}
+    </text>
   }
 }
 

@@ -37,6 +37,7 @@ test "each flash has its own rings and dot, and rehearsing one fades the others"
   expect numbers_in(tab, "[data-flash='2'] .filled", "transform") == [-46.0, 407.0]
   tab.click(css(".shots li:last-child .shot"))
   expect tab.texts(css(".dot.faint")) == ["1"] and tab.count(css("[data-flash='1'].faint")) == 1
+  expect tab.texts(css(".faint .number")) == ["1"; 5]
 }
 
 test "the coach counts every flash's marks" {
@@ -55,14 +56,11 @@ test "a ring has the color of whoever fills it" {
   tab.type("Eli's pull", "7")
   fourth = css(".ring.filled[transform='translate(270 271)']")
   expect tab.attribute(fourth, "style") == "--singer: #6ff0a8;"
+  expect tab.attribute(css(".lit[transform='translate(270 271)']"), "style") == "--singer: #6ff0a8;"
 }
 
-test "a ring has its flash's number and the mark's true size, and a dot has its singer's color" {
+test "a ring has the mark's true size, and a dot has its singer's color" {
   tab = open_tab("/?song=closer")
-  for flash in ["1", "2"] {
-    expect tab.texts(css("[data-flash='{flash}'] .ring")) == [flash; 5]
-  }
-
   expect tab.count(css(".ring circle[r='25']")) == 10
   tab.click("Eli")
   expect tab.count(css(".dot circle[fill='#6ff0a8']")) == 2
@@ -70,7 +68,7 @@ test "a ring has its flash's number and the mark's true size, and a dot has its 
 
 // What's drawn later covers what's drawn earlier, and a circle has no text.
 fn has_numbers_on_top(tab: BrowserTab) -> Bool {
-  is_number = tab.texts(css(".ring circle, .chalk text:not(.dot text)")).map(text => text != "")
+  is_number = tab.texts(css(".ring circle, .chalk .number")).map(text => text != "")
   rings = tab.count(css(".ring"))
   rings > 0 and is_number == List.filled_by(2 * rings, i => i >= rings)
 }
@@ -86,7 +84,8 @@ test "in any song, each ring has its flash's number at its center, above all the
     for i, pose in song.routine().poses {
       for place in pose.places {
         at_place = "[transform='translate({place.x} {place.y})']"
-        expect tab.texts(css(".chalk text{at_place}, .ring{at_place} text")) == ["{i + 1}"]
+        expect tab.count(css("[data-flash='{i + 1}'] .ring{at_place}")) == 1
+        expect tab.texts(css(".number{at_place}")) == ["{i + 1}"]
       }
     }
   }
