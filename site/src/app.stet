@@ -2,6 +2,7 @@ import icons { Icon }
 import widgets/toasts
 import ./game
 import ./keys
+import ./rig
 import ./rules/career { Career }
 import ./rules/show { Show }
 import ./saved
@@ -16,15 +17,24 @@ import ./views/setlist { SongButton }
 import ./views/shots { ShotList }
 import ./views/stage { Stage }
 
-// A best score can't be taken back, so nothing saves one but the score of a show that has ended.
+// A best score can't be taken back, so nothing saves one but that of the show on stage, once it has
+// ended.
 claim before saved.record(_, score) {
-  any Show.score(scored) returned earned { earned == score and scored.is_over() }
+  any Show.score(scored) returned earned {
+    earned == score and scored.is_over() and game.show == scored
+  }
 }
 
 // It's saved for the song that's open, and never for a demonstration.
 claim before saved.record(song, _) { song == game.song and game.phase == :performing }
 
+// A show that isn't a demonstration is dropped from the player's own swings.
+claim before game.begin(phase, release) {
+  if phase == :performing { release == rig.release }
+}
+
 claim never uses Career.record except [saved.record]
+claim never uses Storage.set except [saved.record, saved.set_release, speakers.toggle]
 
 view Page() {
   <div class="hall dark" on.keydown={keys.press(event)}>

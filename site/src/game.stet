@@ -110,6 +110,8 @@ pub fn drop_or_stop() {
 pub fn demonstrate() { begin(:demonstrating, copy @routine.solution) }
 
 fn begin(next: Phase, release: Release) {
+  claim if not old @is_playing { @phase == next and @show?.release == release }
+
   if @is_playing { return }
   rehearse(0)
   @show = Show(@routine, release)
