@@ -90,3 +90,14 @@ test "in any song, each ring has its flash's number at its center, above all the
     }
   }
 }
+
+// Ash and Eli are both just where the choreographer put them. But the picture scores more with one
+// of them matched to a neighboring ring.
+test "a ring may stay dark with a singer in it, and the help says why" {
+  tab = open_tab("/")
+  rig_all(tab, [first_solution[0], (51, 44), (23, 11), (29, 51), first_solution[4]])
+  expect tab.count(css(".ring.filled")) == 1
+  tab.click("How to play")
+  expect tab.has_text(css(".help"), "within 25 cm of the ring that he's matched to gets full marks")
+  expect tab.has_text(css(".help"), "a ring may stay dark with a dot in it")
+}

@@ -1,4 +1,5 @@
 import test_tabs { BrowserTab, css, open_blank_tab, open_tab, wait }
+import ../rules/songs { Song }
 import ../testing { first_solution, point_on_stage, rig_all, setting_of }
 
 with test_tabs
@@ -88,6 +89,13 @@ test "an encore's number gives a friend the same routine" {
   expect tab.attribute(outline, "points") == "-289,296 -234,245 -135,222 -70,163 45,140"
   expect tab.texts(css(".shot .pose")) == ["Chorus line", "Rising diagonal"]
   expect tab.texts(css(".shot .beat")) == ["Bar 3", "Bar 4"]
+}
+
+test "the setlist doesn't promise that all the encores differ, since two don't" {
+  expect Song.encore(1228).routine() == Song.encore(8384).routine()
+  tab = open_tab("/")
+  tab.click("Setlist")
+  expect tab.has_text(css(".encores"), "Each number up to 9,999 composes a routine. Send")
 }
 
 test "a link to a song that doesn't exist says so" {
