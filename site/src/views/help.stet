@@ -46,7 +46,7 @@ view Help(on.close) {
         <p>"Press a pose's card, or slide along the waves, to rehearse that moment."</p>
         <h3>"The score"</h3>
         <p>
-          "Each picture matches its five rings to five different singers, in the way that scores best. A singer within {mark_radius} cm gets full marks. The pictures are averaged, and a song goes {@discs}. Every song can reach 100%."
+          "Each picture matches its five rings to five different singers, in the way that scores best. A singer within {mark_radius} cm of the ring that he's matched to gets full marks. If he's more use elsewhere, a ring may stay dark with a dot in it. The pictures are averaged, and a song goes {@discs}. Every song can reach 100%."
         </p>
       </div>
       <shortcuts.Sheet class="keys" commands={keys.commands}/>

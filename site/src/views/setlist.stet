@@ -57,7 +57,7 @@ view Encores(on.pick: EncoreNumber) {
   <form class="encores" on.submit={if @number is some(number) { on.pick(number) }}>
     <h3>"Encores"</h3>
     <p>
-      "Each number up to {last_encore.with_commas()} is a routine of its own. Send a friend the page's address, and they'll get the same one."
+      "Each number up to {last_encore.with_commas()} composes a routine. Send a friend the page's address, and they'll get the same one."
     </p>
     <div class="choices">
       <input
