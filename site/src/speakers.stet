@@ -21,14 +21,14 @@ task accompany {
 
   if @output.take() is some(playing) { playing.disconnect() }
   if not game.is_playing or @is_muted or not window.supports("AudioContext") { return }
-  if @audio is none { @audio = AudioContext() }
-  context = @audio else return
+  context = @audio else AudioContext()
+  @audio = context
   _ = await context.resume() catch _ { return }
   schedule(context)
 }
 
 fn schedule(context: AudioContext) {
-  show = game.show else return
+  show = game.show else panic("there's no show to accompany")
   volume = GainNode(context, gain: 0.6)
   volume.connect(context.destination)
   @output = volume

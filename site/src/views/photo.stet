@@ -14,7 +14,11 @@ fn frame_around(spots: [Spot]) -> Text {
   "{(left + right - width) / 2} {(top + bottom - height) / 2} {width} {height}"
 }
 
-fn extent(numbers: [Int]) -> (Int, Int) { (numbers.min() else 0, numbers.max() else 0) }
+fn extent(numbers: [Int]) -> (Int, Int) {
+  least = numbers.min() else panic("there's nothing to frame")
+  most = numbers.max() else panic("there's nothing to frame")
+  (least, most)
+}
 
 pub view Sketch(pose: Pose) {
   <svg class="sketch" viewBox={frame_around(pose.places)} aria-hidden="true">

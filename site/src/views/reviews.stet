@@ -25,7 +25,7 @@ fn gossip(picture: Picture) -> Text {
   if picture.filled_count() == 5 { return "All five on their marks." }
   worst = [0, 1, 2, 3, 4].max_by(
     place => picture.places[place].squared_distance(picture.singer_at(place))
-  ) else 0
+  ) else panic("a pose has five places")
   meters = picture.places[worst].distance(picture.singer_at(worst)) / 100.0
   "{picture.filled_count()} of 5 on their marks. {picture.casting[worst].label} was {meters.to_fixed(1)} m out."
 }
