@@ -28,7 +28,27 @@ After a change in site/src/rules, also check every encore, which takes a few min
 There's a tour of eight songs, and then 9,999 encores that are composed in the browser from their
 numbers. The address names the song, so it can be sent to a friend. The browser keeps each song's
 swings and best score. Hints cost nothing. "Show me" plays the release behind a routine, and neither
-that nor a stopped show is scored.
+that nor a stopped show is scored. A show goes on in a hidden tab, and is scored when it ends.
+
+Tabs share the swings, and if two move the same singer at once, the one that lets go last wins. Undo
+goes back as far as the last reload, change of song, or change to that song's swings in another tab.
+If the save can't be read, the page says so and starts afresh. The browser keeps the old text under
+"five-singers.career.unread".
+
+## Questions for the owner
+
+The spec doesn't settle these.
+
+1. **Should a singer who's in a ring always get it?** "Fits best" is taken to mean the most points,
+   so now and then he's matched to a neighboring ring, and his own stays dark. The alternative is to
+   fill as many rings as possible first, which would lower those pictures' scores.
+2. **Should the weak encores be replaced?** Eight go silver with the swings untouched, two are
+   alike, and some are lopsided (see What holds of the songs). They're kept, since a new routine
+   would change what that number's links and saved scores mean.
+3. **Should Start over or a hint be final once the player leaves the song?** Neither asks first, and
+   Undo is gone by then. The alternative is to save the swings that earned each best score.
+4. **Should one bad value spoil a whole save?** The page never writes one, but another version of it
+   might. The alternative is to keep every entry that can be read.
 
 ## The rules that it keeps
 
@@ -43,9 +63,9 @@ that nor a stopped show is scored.
 - **Every routine is generated from a release that achieves it.** It keeps the release, tempo, beats
   and shapes that it was made from, and playing that release to the end scores 100% (routine.stet,
   show.stet).
-- A singer within 25 cm of a place is on his mark, and earns its full points. They're halved between
-  74 and 75 cm, and being nearer never earns fewer. He counts as having landed just when he's on the
-  mark that he was matched to (band.stet, picture.stet).
+- A singer within 25 cm of the place that he's matched to has landed, and earns its full points.
+  Nobody else does, even if he's on another mark. The points are halved between 74 and 75 cm, and
+  being nearer never earns fewer (band.stet, picture.stet).
 - A picture scores 100% just when all five places can be given different singers who are on their
   marks, and a show does just when all its pictures do (picture.stet, show.stet).
 - A show's score is the average of its pictures, rounded down. It's silver from 65%, gold from 85%
@@ -53,14 +73,20 @@ that nor a stopped show is scored.
 - Recording a score keeps the better of it and that song's best, and changes nothing else. Setting a
   song's swings changes nothing else either, and no method of a career lowers a score (career.stet).
 - Every song has an id of its own, which leads back to it from a link (songs.stet).
-- The page records a score only for a show that has ended, only under the song that's open, and
-  never during a demonstration (app.stet). This rests on Stet's experimental model of a page.
+- The page asks to save a score only for the show on stage, once that has ended, under the song
+  that's open, and never during a demonstration. Drop them! starts a show from the player's own
+  swings. Only saving a score, the swings or the sound's switch writes to the browser's storage
+  (app.stet, game.stet). These rest on Stet's experimental model of a page.
 
 ### Where the proofs stop
 
 They take where a swing puts its singer as the code works it out, and they say nothing about what's
 drawn or what the browser stores. That a routine has at least one marked beat, and that its beats
 are in order, is a condition of making one, which is checked at run time.
+
+That a finished show is scored at all, and that a save writes what it was asked to and keeps the
+rest, are only tested. So is how the points fall on either side of 75 cm. If two tabs save within a
+few milliseconds of each other, the browser may lose one of the changes.
 
 ### Only tested
 
@@ -72,8 +98,8 @@ are in order, is a condition of making one, which is checked at run time.
   card, each photograph and who poses in it, the rings, the scores and the captions, and compare
   them with figures from a separate program. They count one flash for each marked beat.
 - The sliders reach both ends of the ropes' and pulls' ranges, so any release can be set.
-- Dragging, an interrupted touch, the keys, Undo, saving, a spoiled save, two tabs at once, links
-  and the phone's layout.
+- Dragging, an interrupted touch, the keys, Undo, saving, a spoiled save, a hidden tab, several tabs
+  at once, links and the phone's layout.
 - The times of the count-in, the drum, the big chords, the shutter and the singers' notes.
 - **A link or a saved score always means the same routine.** The tests pin the tempo, swings, beats,
   shapes and places of the tour and the first 200 encores, and slow/encores.stet pins all 9,999.
@@ -92,8 +118,8 @@ The encores' are for all 9,999, and come from slow/encores.stet, which `stet tes
 | The distance between two rings' centers | at least 38 cm | at least 18 cm (No. 4350) | 2,274 |
 | The score for untouched swings | under 60% | at most 70% (No. 9860) | 38, of which 8 go silver |
 
-So in some encores a pose is lopsided, or a ring partly hides another's number. 5,478 encores have
-two poses, and the rest have three. Nos. 1228 and 8384 happen to be the same routine.
+So in some encores a pose is lopsided, or two rings overlap, with both numbers drawn on top. 5,478
+encores have two poses, and the rest have three. Nos. 1228 and 8384 happen to be the same routine.
 
 ## The code
 
