@@ -64,8 +64,8 @@ The spec doesn't settle these.
   and shapes that it was made from, and playing that release to the end scores 100% (routine.stet,
   show.stet).
 - A singer within 25 cm of the place that he's matched to has landed, and earns its full points.
-  Nobody else does, even if he's on another mark. The points are halved between 74 and 75 cm, and
-  being nearer never earns fewer (band.stet, picture.stet).
+  Being on some other mark doesn't count. The points are halved between 74 and 75 cm, and being
+  nearer never earns fewer (band.stet, picture.stet).
 - A picture scores 100% just when all five places can be given different singers who are on their
   marks, and a show does just when all its pictures do (picture.stet, show.stet).
 - A show's score is the average of its pictures, rounded down. It's silver from 65%, gold from 85%

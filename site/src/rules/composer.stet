@@ -72,7 +72,7 @@ fn name_poses(formations: [Formation]) -> Naming {
   naming
 }
 
-// Rings that are closer than this, in centimeters, would hide each other's numbers on the stage.
+// Rings that are closer than this, in centimeters, would crowd each other's numbers on the stage.
 const elbow_room = 45
 
 fn crowding(formations: [Formation]) -> F64 {

@@ -12,7 +12,7 @@ test "every pose on the tour looks like its name" {
   for track in Track.all { expect roughness(choreography(track)) <= 27 }
 }
 
-test "no ring on the tour hides another's number" {
+test "no ring on the tour crowds another's number" {
   for track in Track.all { expect ring_gap(choreography(track)) >= 38.0 }
 }
 
