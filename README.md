@@ -21,34 +21,46 @@ After a change in site/src/rules, also check every encore, which takes a few min
 1. **Drag a singer,** or use his sliders or the arrow keys. A rope is 2.0 to 5.5 m long, and can be
    pulled back up to 60°.
 2. **Land his numbered dots in rings of the same number.** A dot is where he'll be at that flash.
-   Any singer can take any ring. Press a pose's card, or slide along the waves, to rehearse a moment.
+   Any singer can take any ring. The matching is the one with the most points, so now and then a
+   ring stays dark with a dot in it. Press a pose's card, or slide along the waves, to rehearse.
 3. **Drop them.** The pictures are averaged, and a song goes silver at 65%, gold at 85% and
    platinum at 100%.
 
 There's a tour of eight songs, and then 9,999 encores that are composed in the browser from their
 numbers. The address names the song, so it can be sent to a friend. The browser keeps each song's
-swings and best score. Hints cost nothing. "Show me" plays the release behind a routine, and neither
-that nor a stopped show is scored. A show goes on in a hidden tab, and is scored when it ends.
+swings, scores and best take. Neither "Show me" nor a stopped show is scored. A show goes on in a
+hidden tab, and is scored when it ends.
 
 Tabs share the swings, and if two move the same singer at once, the one that lets go last wins. Undo
 goes back as far as the last reload, change of song, or change to that song's swings in another tab.
 If the save can't be read, the page says so and starts afresh. The browser keeps the old text under
 "five-singers.career.unread".
 
-## Questions for the owner
+### Help
 
-The spec doesn't settle these.
+Help aims at **the goal,** which is the nearest release that scores 100%. It changes the fewest
+singers, and then takes the fewest steps of 0.1 m or 1°. A tie goes to the shortest rope for Ash,
+then his smallest pull, and so on down to Eli. It's worked out after each change, and holds still
+during a drag or a slide, except that swings which score 100% are their own goal even then.
 
-1. **Should a singer who's in a ring always get it?** "Fits best" is taken to mean the most points,
-   so now and then he's matched to a neighboring ring, and his own stays dark. The alternative is to
-   fill as many rings as possible first, which would lower those pictures' scores.
-2. **Should the weak encores be replaced?** Eight go silver with the swings untouched, two are
-   alike, and some are lopsided (see What holds of the songs). They're kept, since a new routine
-   would change what that number's links and saved scores mean.
-3. **Should Start over or a hint be final once the player leaves the song?** Neither asks first, and
-   Undo is gone by then. The alternative is to save the swings that earned each best score.
-4. **Should one bad value spoil a whole save?** The page never writes one, but another version of it
-   might. The alternative is to keep every entry that can be read.
+- **Coach** picks out the rings that the chosen singer takes in the goal, and says which way he must
+  go. It's off after a reload or a change of song, and can't be switched during a show.
+- **A hint** gives him the goal's rope, and then its pull.
+- **Show me** plays the release behind the routine.
+
+Any of these marks the song as helped, for good and in every tab. A show is **solo** if its song
+wasn't yet helped at the drop, and each song keeps its best solo score beside its best. Discs and
+the choice of the next song go by the best.
+
+**Best take** puts back the swings that earned the best score, the latest if there's a tie. It's one
+step for Undo, and isn't help. A save from before all this has no solo scores, takes or marks.
+
+These must always hold:
+
+- From any swings, in any song, taking hints in any order ends at 100%. Neither a hint nor the coach
+  asks for a change to swings that already score 100%.
+- Dropping a song's best take earns exactly its best score.
+- A solo score never falls, never exceeds the best, and never comes from a show dropped after help.
 
 ## The rules that it keeps
 
