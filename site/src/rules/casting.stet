@@ -46,6 +46,11 @@ pub fn best_casting(points: Points) -> Casting {
   best
 }
 
+// The 120 ways to give each place a different singer.
+pub fn all_castings() -> List<Casting> {
+  List.filled_by(casting_count, number => numbered(number)).filter(has_no_repeats)
+}
+
 spec fn is_no_better(points: Points, other: Casting, best: Casting) -> Bool {
   if has_no_repeats(other) { total(points, other) <= total(points, best) }
 }

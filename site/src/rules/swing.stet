@@ -20,6 +20,15 @@ pub type Pull = Int where 0 <= it <= furthest_pull
 pub data Swing { rope: Rope, pull: Pull }
 Swing is Json
 
+pub fn all_swings() -> List<Swing> {
+  var swings = List<Swing>()
+  for rope in shortest_rope..=longest_rope {
+    for pull in 0..=furthest_pull { swings.push(Swing { rope, pull }) }
+  }
+
+  swings
+}
+
 pub fn Swing.meters(self) -> F64 { F64(@rope) / 10.0 }
 
 pub fn Swing.centimeters(self) -> F64 { F64(@rope) * 10.0 }
