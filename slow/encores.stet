@@ -3,9 +3,11 @@
 //
 //     stet build slow/encores.stet -o tmp/encores && tmp/encores
 import parallel
+import ../site/src/rules/band { Singer }
 import ../site/src/rules/composer { roughness }
+import ../site/src/rules/solutions { Solutions }
 import ../site/src/rules/songs { Song, opening_release }
-import ../site/src/rules/survey { fingerprint, is_within_limits, ring_gap, score_of }
+import ../site/src/rules/survey { after_hints, fingerprint, is_within_limits, ring_gap, score_of }
 
 // There's one for each 1,111 encores. Links and saved scores rely on them, so don't update them.
 const fingerprints: List<Text> = [
@@ -23,9 +25,14 @@ const fingerprints: List<Text> = [
 fn main() -> u8 {
   encores = parallel.filled_by(9999, i => Song.encore(i + 1).routine())
   untouched = encores.map(encore => score_of(encore, opening_release))
+  hinted = parallel.map(encores, encore => {
+    score_of(encore, after_hints(Solutions(encore), opening_release, Singer.all))
+  })
+
   checks = [
     ("none has changed", encores.chunks(1111).map(chunk => fingerprint(chunk)) == fingerprints),
     ("all are within the limits", encores.all(is_within_limits)),
+    ("hints solve them all", hinted.all(score => score == 100)),
     ("5,478 have two poses", encores.count(encore => encore.poses.size == 2) == 5478),
     ("2,935 are rougher than the tour", encores.count(encore => roughness(encore) > 27) == 2935),
     ("2,274 are more crowded", encores.count(encore => ring_gap(encore) < 38.0) == 2274),

@@ -18,12 +18,18 @@ pub var chosen = Singer.ash
 // It has only the singers who've been moved, since another tab may be moving the rest.
 var draft: [Swing?; 5] = [none; 5]
 var grip: Grip? = none
+var before_gesture = opening_release
 var history = History<Release>.new()
 var last_saved: Release? = none
 
 live committed = saved.career.release(game.song)
 pub live release = with_draft(@committed)
 pub live is_dragging = @grip is not none
+live is_in_gesture = @is_dragging or @draft.any(moved => moved is not none)
+
+// The swings as the last change left them. Not even another tab moves these during a gesture.
+pub live settled = if @is_in_gesture { @before_gesture } else { @committed }
+
 pub live can_undo = @history.can_undo()
 pub live can_redo = @history.can_redo()
 
@@ -36,6 +42,7 @@ pub fn choose(singer: Singer) { @chosen = singer }
 
 pub fn adjust(singer: Singer, swing: Swing) {
   if game.is_playing { return }
+  @before_gesture = @settled
 
   // A slider that ends where it began sends no change event, so nothing would end its draft.
   @draft[Int(singer)] = if swing == @committed[Int(singer)] { none } else { swing }
@@ -62,17 +69,6 @@ pub fn cancel() {
 
 pub fn nudge(rope: Int, pull: Int) {
   adjust(@chosen, @release[Int(@chosen)].nudged(rope: rope, pull: pull))
-  commit()
-}
-
-// The first hint for a singer gives him the choreographer's rope, and the second her pull too.
-pub fn take_hint() {
-  wanted = copy game.routine.solution[Int(@chosen)]
-  current = copy @release[Int(@chosen)]
-  adjust(
-    @chosen,
-    if current.rope == wanted.rope { wanted } else { Swing { ..current, rope: wanted.rope } },
-  )
   commit()
 }
 
@@ -119,6 +115,7 @@ pub fn grab(pointer: Int, point: Spot) {
   }
 
   chest = formation[Int(singer)]
+  @before_gesture = @settled
   @grip = Grip {
     pointer,
     singer,

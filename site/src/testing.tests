@@ -69,5 +69,16 @@ pub fn rig_all(tab: BrowserTab, settings: [(Int, Int)]) {
   }
 }
 
+// The desk's readings for the whole band, as in "3.0/25 3.4/25 …".
+pub fn swings_in(tab: BrowserTab) -> Text {
+  List.filled_by(5, i => setting_of(tab, i + 1).replace(" m ", "/").replace("°", "")).join(" ")
+}
+
+// These score 81% in the first song, and only Ash has to move.
+pub const all_but_ash = [(30, 25), (44, 16), (39, 27), (30, 27), (23, 26)]
+
+// These score 100% in Top of the Pile, though it was made from others.
+pub const another_way_to_the_top = [(34, 53), (25, 25), (38, 55), (25, 47), (31, 52)]
+
 // The release that the first song was made from.
 pub const first_solution = [(49, 36), (43, 31), (37, 28), (31, 29), (24, 31)]

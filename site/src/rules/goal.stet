@@ -33,3 +33,8 @@ fn nearest_in(lineup: Lineup, from: Release) -> Release {
 
   nearest
 }
+
+// A singer's first hint gives him the goal's rope, and the second its pull.
+pub fn hinted(swing: Swing, wanted: Swing) -> Swing {
+  if swing.rope == wanted.rope { wanted } else { Swing { ..swing, rope: wanted.rope } }
+}

@@ -2,6 +2,7 @@ import random { Rng }
 import ./band { Singer, release_of, spot_at }
 import ./routine { Routine }
 import ./songs { Song, Track, opening_release }
+import ./survey { after_hints, score_of }
 
 fn goal_in(track: Track, from: Release) -> Release {
   goal_from(from, Solutions(Song.tour(track).routine()))
@@ -21,6 +22,15 @@ test "moving one singer 41 steps beats moving two 37" {
 test "a perfect release is its own goal, even if it isn't the routine's" {
   from = release_of([(34, 53), (25, 25), (38, 55), (25, 47), (31, 52)])
   expect from != Song.tour(:top).routine().solution and goal_in(:top, from) == from
+}
+
+test "from any swings, hints in any order end at 100%" (
+  track: Track,
+  from: Release,
+  first: [Singer],
+) {
+  routine = Song.tour(track).routine()
+  expect score_of(routine, after_hints(Solutions(routine), from, first + Singer.all)) == 100
 }
 
 // The rest is a slow model, from the ticket's words. A landing is a setting, and the ring that it

@@ -1,10 +1,12 @@
-// Describes and measures a routine, for songs.tests and slow/encores.stet. The page doesn't use it.
+// Describes and measures a routine, for the tests and slow/encores.stet. The page doesn't use it.
 import codec
 import sha256
-import ./band { Release }
+import ./band { Release, Singer }
 import ./composer { roughness }
+import ./goal { goal_from, hinted }
 import ./routine { Routine }
 import ./show { Show }
+import ./solutions { Solutions }
 import ./songs { opening_release }
 
 // The tempo, each swing's rope and pull, and each marked beat with its shape.
@@ -28,6 +30,15 @@ pub fn score_of(routine: Routine, release: Release) -> Int {
   var show = Show(routine, release)
   show.advance_to(60_000)
   show.score()
+}
+
+// Where hints leave the swings, if each goes to the next singer in `order` who has one coming.
+pub fn after_hints(solutions: Solutions, take release: Release, order: [Singer]) -> Release {
+  loop {
+    wanted = goal_from(release, solutions)
+    singer = order.first_where(singer => release[Int(singer)] != wanted[Int(singer)]) else return release
+    release[Int(singer)] = hinted(release[Int(singer)], wanted[Int(singer)])
+  }
 }
 
 // The centimeters between the two nearest rings, which may be in different poses.

@@ -1,11 +1,12 @@
-// Help from the choreographer, for a player who's stuck.
+// Help for a player who's stuck.
 import icons { Icon }
+import ../coach
 import ../game
 import ../rig
 
 pub view Hints() {
   live swing = rig.release[Int(rig.chosen)]
-  live wanted = game.routine.solution[Int(rig.chosen)]
+  live wanted = coach.target[Int(rig.chosen)]
   live offer: Text = if @swing == @wanted {
     "{rig.chosen.label} is set"
   } else if @swing.rope == @wanted.rope {
@@ -15,7 +16,7 @@ pub view Hints() {
   }
 
   <div class="hints">
-    <button id="hint" disabled={game.is_playing or @swing == @wanted} on.click={rig.take_hint()}>
+    <button id="hint" disabled={game.is_playing or @swing == @wanted} on.click={coach.take_hint()}>
       <Icon name={icons.lightbulb}/>{@offer}
     </button>
     <button disabled={game.is_playing} on.click={game.demonstrate()}>

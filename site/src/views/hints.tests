@@ -1,5 +1,7 @@
 import test_tabs { css, open_tab, wait }
-import ../testing { drawn_at, is_near, setting_of }
+import ../testing {
+  all_but_ash, another_way_to_the_top, drawn_at, is_near, rig_all, setting_of, swings_in,
+}
 
 with test_tabs
 
@@ -7,12 +9,37 @@ test "hints give the chosen singer's rope and then his pull, and can be undone" 
   tab = open_tab("/")
   tab.click("Benji")
   tab.click("Hint: Benji's rope")
-  expect setting_of(tab, 2) == "4.3 m 25°"
+  expect setting_of(tab, 2) == "4.1 m 25°"
   tab.click("Hint: Benji's pull")
-  expect setting_of(tab, 2) == "4.3 m 31°" and tab.is_disabled("Benji is set")
+  expect setting_of(tab, 2) == "4.1 m 28°" and tab.is_disabled("Benji is set")
   expect setting_of(tab, 1) == "3.0 m 25°"
   tab.click("Undo")
-  expect setting_of(tab, 2) == "4.3 m 25°"
+  expect setting_of(tab, 2) == "4.1 m 25°"
+}
+
+test "hints move as few singers as they can" {
+  tab = open_tab("/")
+  rig_all(tab, all_but_ash)
+  tab.click("Benji")
+  expect tab.is_disabled("Benji is set")
+  tab.click("Ash")
+  tab.click("Hint: Ash's rope")
+  expect setting_of(tab, 1) == "4.8 m 25°"
+  tab.click("Hint: Ash's pull")
+  expect swings_in(tab) == "4.8/48 4.4/16 3.9/27 3.0/27 2.3/26"
+  tab.set_frame_rate(2)
+  tab.click("Drop them!")
+  wait(6s)
+  expect tab.texts(css(".total")) == ["100%"]
+}
+
+test "no hint is offered for a perfect release that isn't the routine's own" {
+  tab = open_tab("/?song=top")
+  rig_all(tab, another_way_to_the_top)
+  for name in ["Ash", "Benji", "Cruz", "Dex", "Eli"] {
+    tab.click(name)
+    expect tab.is_disabled("{name} is set")
+  }
 }
 
 test "taking every hint solves an encore" {

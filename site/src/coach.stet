@@ -1,0 +1,20 @@
+// Help for a player who's stuck, which starts from the swings as he has set them.
+import ./game
+import ./rig
+import ./rules/goal { goal_from, hinted }
+import ./rules/solutions { Solutions }
+
+// This is the slow part, and it's done once for a song.
+live solutions = Solutions(game.routine)
+
+live held_goal = goal_from(rig.settled, @solutions)
+live is_perfect = game.forecast.all(picture => picture.score == 100)
+
+// A gesture may come upon another way to score 100%, and then nothing needs to change.
+pub live target = if @is_perfect { rig.release } else { @held_goal }
+
+pub fn take_hint() {
+  singer = copy rig.chosen
+  rig.adjust(singer, hinted(rig.release[Int(singer)], @target[Int(singer)]))
+  rig.commit()
+}
