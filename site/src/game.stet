@@ -138,7 +138,7 @@ task play {
   }
 
   if @phase == :performing and @show is some(finished) {
-    saved.record(@song, finished.score())
+    saved.record(@song, finished.score(), finished.release)
     @phase = :reviewing
   } else {
     stop()

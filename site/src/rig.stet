@@ -72,9 +72,9 @@ pub fn nudge(rope: Int, pull: Int) {
   commit()
 }
 
-pub fn start_over() {
+pub fn set_all(swings: Release) {
   if game.is_playing { return }
-  for i, swing in opening_release { @draft[i] = swing }
+  for i, swing in swings { @draft[i] = swing }
   commit()
 }
 

@@ -25,4 +25,6 @@ pub fn set_release(song: Song, release: Release) {
   @slot.change(it => it.set_release(song, release))
 }
 
-pub fn record(song: Song, score: Percent) { @slot.change(it => it.record(song, score)) }
+pub fn record(song: Song, score: Percent, release: Release) {
+  @slot.change(it => it.record(song, score, release))
+}

@@ -1,5 +1,5 @@
 // Helpers for the page tests.
-import test_tabs { BrowserTab, css }
+import test_tabs { BrowserTab, css, wait }
 
 // Where a singer is drawn, in centimeters, worked out from his swing's transforms.
 pub fn drawn_at(tab: BrowserTab, singer: Str, inside: Str = "#stage") -> (F64, F64) {
@@ -67,6 +67,16 @@ pub fn rig_all(tab: BrowserTab, settings: [(Int, Int)]) {
     tab.type("{name}'s rope", "{settings[i].0}")
     tab.type("{name}'s pull", "{settings[i].1}")
   }
+}
+
+// Plays the first song to its end, and closes the paper. It returns the show's score.
+pub fn play_first_song(tab: BrowserTab) -> Text {
+  tab.set_frame_rate(2)
+  tab.click("Drop them!")
+  wait(6s)
+  total = tab.texts(css(".total")).join("")
+  tab.click("Back to the swings")
+  total
 }
 
 // The desk's readings for the whole band, as in "3.0/25 3.4/25 …".

@@ -1,4 +1,5 @@
-// What's remembered between visits: each song's swings, and its best score.
+// What's remembered between visits: each song's swings, its best score, and the swings that earned
+// it.
 import json { Json }
 import ./band { Release }
 import ./picture { Percent }
@@ -19,8 +20,12 @@ pub fn disc_for(score: Percent) -> Disc? {
   Disc.all.last_where(disc => disc.least_score <= score)
 }
 
-// Both maps are keyed by a song's id.
-pub type Career { releases: Map<Text, Release> = Map(), scores: Map<Text, Percent> = Map() }
+// These are all keyed by a song's id. A score from an old save has no take.
+pub type Career {
+  releases: Map<Text, Release> = Map(),
+  scores: Map<Text, Percent> = Map(),
+  takes: Map<Text, Release> = Map(),
+}
   // Nothing that's done to a career takes away anything that was earned.
   claim every method {
     every id, earlier in old @scores { @scores.get(id) is some(best) and best >= earlier }
@@ -44,7 +49,7 @@ pub fn Career.set_release(edit self, song: Song, release: Release) {
     other == song or @release(other) == (old self).release(other)
   }
 
-  claim identical(@scores, old @scores)
+  claim identical(self, Career { ..old self, releases: @releases })
 
   @releases[song.id()] = release
 }
@@ -53,11 +58,20 @@ pub fn Career.best(self, song: Song) -> Percent? { @scores.get(song.id()) }
 
 pub fn Career.disc(self, song: Song) -> Disc? { disc_for(try @best(song)) }
 
-pub fn Career.record(edit self, song: Song, score: Percent) {
+pub fn Career.best_take(self, song: Song) -> Release? { @takes.get(song.id()) }
+
+pub fn Career.record(edit self, song: Song, score: Percent, release: Release) {
   claim @best(song) == max(score, (old self).best(song) else 0)
-  claim every other: Song { other == song or @best(other) == (old self).best(other) }
+  claim @best_take(song) == if @best(song) == score { release } else { (old self).best_take(song) }
+  claim every other: Song {
+    other == song
+      or (@best(other) == (old self).best(other)
+        and @best_take(other) == (old self).best_take(other))
+  }
+
   claim identical(@releases, old @releases)
 
+  if score >= (@best(song) else 0) { @takes[song.id()] = release }
   @scores[song.id()] = max(score, @best(song) else 0)
 }
 

@@ -5,12 +5,27 @@ expect [0, 64, 65, 84, 85, 99, 100].map(score => disc_for(score)?.label else "no
 
 test "the tour picks up at the first song that has no disc" {
   var career = Career()
-  career.record(:tour(:step_up), 70)
-  career.record(:tour(:valerie), 64)
-  career.record(:tour(:closer), 100)
+  career.record(:tour(:step_up), 70, opening_release)
+  career.record(:tour(:valerie), 64, opening_release)
+  career.record(:tour(:closer), 100, opening_release)
   expect career.next_song() == :tour(:valerie)
-  for track in Track.all { career.record(:tour(track), 65) }
+  for track in Track.all { career.record(:tour(track), 65, opening_release) }
   expect career.next_song() == :encore(1) and career.best(:tour(:closer)) == 100
+}
+
+test "the take is of the best score, and the latest of those that tie" {
+  song = Song.tour(:halo)
+  first = release_of([(20, 10); 5])
+  worse = release_of([(30, 10); 5])
+  tied = release_of([(40, 10); 5])
+  var career = Career()
+  career.record(song, 0, worse)
+  expect career.best_take(song) == worse
+  career.record(song, 70, first)
+  career.record(song, 69, worse)
+  expect career.best_take(song) == first
+  career.record(song, 70, tied)
+  expect career.best_take(song) == tied and career.best_take(:tour(:top)) is none
 }
 
 // `stet test --thorough` damages this sample.
@@ -21,14 +36,14 @@ test "a save is read as the career that it was, and written back the same" {
   expect career.release(:encore(42))
     == release_of([(20, 0), (34, 25), (38, 25), (42, 25), (55, 60)])
   expect career.disc(:tour(:halo)) == :gold and career.next_song() == :tour(:step_up)
-  expect json.encode(career) == text
+  expect json.encode(career) == text[..text.size - 1] + `,"takes":{}}`
 }
 
 test "any career comes back from its save" (plays: [(Song, Release, Percent)]) {
   var career = Career()
   for (song, release, score) in plays {
     career.set_release(song, release)
-    career.record(song, score)
+    career.record(song, score, release)
   }
 
   expect json.decode<Career>(json.encode(career)) == career

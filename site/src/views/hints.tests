@@ -1,6 +1,7 @@
 import test_tabs { css, open_tab, wait }
 import ../testing {
-  all_but_ash, another_way_to_the_top, drawn_at, is_near, rig_all, setting_of, swings_in,
+  all_but_ash, another_way_to_the_top, drawn_at, is_near, play_first_song, rig_all, setting_of,
+  swings_in,
 }
 
 with test_tabs
@@ -27,10 +28,7 @@ test "hints move as few singers as they can" {
   expect setting_of(tab, 1) == "4.8 m 25°"
   tab.click("Hint: Ash's pull")
   expect swings_in(tab) == "4.8/48 4.4/16 3.9/27 3.0/27 2.3/26"
-  tab.set_frame_rate(2)
-  tab.click("Drop them!")
-  wait(6s)
-  expect tab.texts(css(".total")) == ["100%"]
+  expect play_first_song(tab) == "100%"
 }
 
 test "no hint is offered for a perfect release that isn't the routine's own" {

@@ -3,6 +3,7 @@ import icons { Icon }
 import ../game
 import ../rig
 import ../rules/songs { opening_release }
+import ../saved
 
 live filled = game.forecast.sum(picture => picture.filled_count())
 live marks = game.forecast.size * 5
@@ -22,6 +23,8 @@ live advice: Text = if game.phase == :demonstrating {
 }
 
 pub view Tools() {
+  live best_take = saved.career.best_take(game.song)
+
   <fieldset class="tools" aria-label="Tools" disabled={game.is_playing}>
     <p class="coach" role="status">{@advice}</p>
     <button
@@ -43,9 +46,16 @@ pub view Tools() {
     <button
       class="ghost small"
       disabled={rig.release == opening_release}
-      on.click={rig.start_over()}
+      on.click={rig.set_all(opening_release)}
     >
       "Start over"
+    </button>
+    <button
+      class="ghost small"
+      disabled={@best_take is none or @best_take == rig.release}
+      on.click={if @best_take is some(swings) { rig.set_all(swings) }}
+    >
+      "Best take"
     </button>
   </fieldset>
 }
