@@ -19,14 +19,14 @@ import ./views/stage { Stage }
 
 // A best score can't be taken back, so nothing saves one but that of the show on stage, once it has
 // ended. Its take is the swings that were dropped, whatever another tab has done to them since.
-claim before saved.record(_, score, release) {
+claim before saved.record(_, score, release, _) {
   any Show.score(scored) returned earned {
     earned == score and scored.is_over() and game.show == scored and scored.release == release
   }
 }
 
 // It's saved for the song that's open, and never for a demonstration.
-claim before saved.record(song, _, _) { song == game.song and game.phase == :performing }
+claim before saved.record(song, _, _, _) { song == game.song and game.phase == :performing }
 
 // A show that isn't a demonstration is dropped from the player's own swings.
 claim before game.begin(phase, release) {
@@ -34,7 +34,13 @@ claim before game.begin(phase, release) {
 }
 
 claim never uses Career.record except [saved.record]
-claim never uses Storage.set except [saved.record, saved.set_release, speakers.toggle]
+
+claim never uses Storage.set except [
+  saved.record,
+  saved.set_release,
+  saved.mark_helped,
+  speakers.toggle,
+]
 
 view Page() {
   <div class="hall dark" on.keydown={keys.press(event)}>

@@ -3,6 +3,7 @@ import ./game
 import ./rig
 import ./rules/goal { goal_from, hinted }
 import ./rules/solutions { Solutions }
+import ./saved
 
 // This is the slow part, and it's done once for a song.
 live solutions = Solutions(game.routine)
@@ -14,6 +15,7 @@ live is_perfect = game.forecast.all(picture => picture.score == 100)
 pub live target = if @is_perfect { rig.release } else { @held_goal }
 
 pub fn take_hint() {
+  saved.mark_helped(game.song)
   singer = copy rig.chosen
   rig.adjust(singer, hinted(rig.release[Int(singer)], @target[Int(singer)]))
   rig.commit()

@@ -20,6 +20,9 @@ pub var phase = Phase.rigging
 // The show that's playing, or else the last one that was played.
 pub var show: Show? = none
 
+// Whether that show was dropped before its song had any help.
+pub var is_solo = false
+
 // The milliseconds since the drop. It's negative while the band is counted in.
 pub var clock_ms = 0
 
@@ -107,7 +110,10 @@ pub fn drop_or_stop() {
   if @is_playing { stop() } else { begin(:performing, copy rig.release) }
 }
 
-pub fn demonstrate() { begin(:demonstrating, copy @routine.solution) }
+pub fn demonstrate() {
+  saved.mark_helped(@song)
+  begin(:demonstrating, copy @routine.solution)
+}
 
 fn begin(next: Phase, release: Release) {
   claim if not old @is_playing { @phase == next and @show?.release == release }
@@ -115,6 +121,7 @@ fn begin(next: Phase, release: Release) {
   if @is_playing { return }
   rehearse(0)
   @show = Show(@routine, release)
+  @is_solo = not saved.career.is_helped(@song)
   @clock_ms = -@count_in_ms
   @phase = next
 }
@@ -138,7 +145,7 @@ task play {
   }
 
   if @phase == :performing and @show is some(finished) {
-    saved.record(@song, finished.score(), finished.release)
+    saved.record(@song, finished.score(), finished.release, @is_solo)
     @phase = :reviewing
   } else {
     stop()

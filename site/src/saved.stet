@@ -25,6 +25,8 @@ pub fn set_release(song: Song, release: Release) {
   @slot.change(it => it.set_release(song, release))
 }
 
-pub fn record(song: Song, score: Percent, release: Release) {
-  @slot.change(it => it.record(song, score, release))
+pub fn record(song: Song, score: Percent, release: Release, is_solo: Bool) {
+  @slot.change(it => it.record(song, score, release, is_solo))
 }
+
+pub fn mark_helped(song: Song) { @slot.change(it => it.mark_helped(song)) }

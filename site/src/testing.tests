@@ -79,6 +79,9 @@ pub fn play_first_song(tab: BrowserTab) -> Text {
   total
 }
 
+// The page warns of help just until the song has had some.
+pub fn is_helped(tab: BrowserTab) -> Bool { tab.count(css(".price")) == 0 }
+
 // The desk's readings for the whole band, as in "3.0/25 3.4/25 …".
 pub fn swings_in(tab: BrowserTab) -> Text {
   List.filled_by(5, i => setting_of(tab, i + 1).replace(" m ", "/").replace("°", "")).join(" ")

@@ -1,5 +1,5 @@
-// What's remembered between visits: each song's swings, its best score, and the swings that earned
-// it.
+// What's remembered between visits: each song's swings, scores and best take, and whether the
+// player has had help with it.
 import json { Json }
 import ./band { Release }
 import ./picture { Percent }
@@ -25,10 +25,23 @@ pub type Career {
   releases: Map<Text, Release> = Map(),
   scores: Map<Text, Percent> = Map(),
   takes: Map<Text, Release> = Map(),
+  solos: Map<Text, Percent> = Map(),
+  helped: Set<Text> = Set(),
 }
+  // A solo score never exceeds the best.
+  claim every id, solo in @solos { @scores.get(id) is some(best) and best >= solo }
+
   // Nothing that's done to a career takes away anything that was earned.
   claim every method {
     every id, earlier in old @scores { @scores.get(id) is some(best) and best >= earlier }
+  }
+  claim every method {
+    every id, earlier in old @solos { @solos.get(id) is some(solo) and solo >= earlier }
+  }
+
+  // A song that has been helped stays so.
+  claim every method {
+    every id in old @helped { @helped.has(id) }
   }
 
 pub Career is Json
@@ -60,18 +73,42 @@ pub fn Career.disc(self, song: Song) -> Disc? { disc_for(try @best(song)) }
 
 pub fn Career.best_take(self, song: Song) -> Release? { @takes.get(song.id()) }
 
-pub fn Career.record(edit self, song: Song, score: Percent, release: Release) {
-  claim @best(song) == max(score, (old self).best(song) else 0)
-  claim @best_take(song) == if @best(song) == score { release } else { (old self).best_take(song) }
+pub fn Career.best_solo(self, song: Song) -> Percent? { @solos.get(song.id()) }
+
+pub fn Career.is_helped(self, song: Song) -> Bool { @helped.has(song.id()) }
+
+pub fn Career.mark_helped(edit self, song: Song) {
   claim every other: Song {
-    other == song
-      or (@best(other) == (old self).best(other)
-        and @best_take(other) == (old self).best_take(other))
+    @is_helped(other) == (other == song or (old self).is_helped(other))
   }
 
-  claim identical(@releases, old @releases)
+  claim identical(self, Career { ..old self, helped: @helped })
+
+  @helped.add(song.id())
+}
+
+// Whether a show is solo is settled at its drop, and the song may have been helped since.
+pub fn Career.record(edit self, song: Song, score: Percent, release: Release, is_solo: Bool) {
+  spec earlier = old self
+  claim @best(song) == max(score, earlier.best(song) else 0)
+  claim @best_take(song) == if @best(song) == score { release } else { earlier.best_take(song) }
+  claim if is_solo {
+    @best_solo(song) == max(score, earlier.best_solo(song) else 0)
+  }
+
+  claim if not is_solo { identical(@solos, old @solos) }
+  claim every other: Song {
+    if other != song {
+      @best(other) == earlier.best(other)
+        and @best_take(other) == earlier.best_take(other)
+        and @best_solo(other) == earlier.best_solo(other)
+    }
+  }
+
+  claim identical(@releases, old @releases) and identical(@helped, old @helped)
 
   if score >= (@best(song) else 0) { @takes[song.id()] = release }
+  if is_solo { @solos[song.id()] = max(score, @best_solo(song) else 0) }
   @scores[song.id()] = max(score, @best(song) else 0)
 }
 

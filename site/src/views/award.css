@@ -1,3 +1,5 @@
+.scores { display: inline-flex; flex: none; flex-direction: column; align-items: end; line-height: 1.15 }
+.solo { color: var(--dim); font-size: 0.7rem; font-weight: 600; white-space: nowrap }
 .best { display: inline-flex; align-items: center; gap: 0.35rem; color: var(--dim); font-size: 0.9rem; font-weight: 700 }
 
 .record {

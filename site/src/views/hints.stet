@@ -3,6 +3,7 @@ import icons { Icon }
 import ../coach
 import ../game
 import ../rig
+import ../saved
 
 pub view Hints() {
   live swing = rig.release[Int(rig.chosen)]
@@ -22,5 +23,12 @@ pub view Hints() {
     <button disabled={game.is_playing} on.click={game.demonstrate()}>
       <Icon name={icons.eye}/>"Show me"
     </button>
+    <HelpWarning subject="A hint or Show me"/>
   </div>
+}
+
+pub view HelpWarning(subject: Str) {
+  if not saved.career.is_helped(game.song) {
+    <p class="price">"{subject} marks this song as helped for good, so no later show is solo."</p>
+  }
 }

@@ -24,6 +24,7 @@
 hgroup { flex: 1 }
 h2 { margin: 0; font: 900 clamp(1.15rem, 4vw, 1.9rem) / 1.1 Georgia, serif }
 .verdict { margin: 0.3rem 0 0; color: #574b69 }
+.unaided { margin: 0.15rem 0 0; color: #c9166f; font-weight: 700 }
 .total { margin: 0; font: italic 900 clamp(1.6rem, 6vw, 2.75rem) var(--font-heading) }
 
 .spread { display: grid; grid-template-columns: repeat(auto-fit, minmax(12rem, 1fr)); gap: 0.75rem; margin: 0 }

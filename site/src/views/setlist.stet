@@ -3,7 +3,6 @@ import icons { Icon }
 import widgets/dialog
 import ../game
 import ../rules/songs { EncoreNumber, Song, Track, last_encore }
-import ../saved
 import ./award { Best }
 
 pub view SongButton() {
@@ -12,7 +11,7 @@ pub view SongButton() {
   <button class="ghost song" aria-label="Setlist" on.click={@is_open = true}>
     <Icon name={icons.list_music}/>
     <span class="title">{game.song.title()}</span>
-    <Best score={saved.career.best(game.song)}/>
+    <Best song={game.song}/>
     <Icon name={icons.chevron_down}/>
   </button>
   if @is_open { <Setlist on.close={@is_open = false}/> }
@@ -47,7 +46,7 @@ view Entry(track: Track, on.pick) {
   <button class="plain track" aria-current={if @song == game.song { "true" }} on.click={on.pick()}>
     <span class="position">{Int(track) + 1}</span>
     <span class="about"><b>{track.title}</b><small>{@poses}</small></span>
-    <Best score={saved.career.best(@song)}/>
+    <Best song={@song}/>
   </button>
 }
 

@@ -1,5 +1,5 @@
 import test_tabs { open_tab, wait }
-import ../testing { all_but_ash, play_first_song, rig_all, swings_in }
+import ../testing { all_but_ash, is_helped, play_first_song, rig_all, swings_in }
 
 with test_tabs
 
@@ -21,6 +21,7 @@ test "Best take brings back the best score's swings after a reload, as one step 
   expect play_first_song(tab) == "81%"
   tab.click("Undo")
   expect swings_in(tab) == "3.0/25 3.4/25 3.8/25 4.2/25 4.6/25" and tab.is_disabled("Undo")
+  expect not is_helped(tab)
 }
 
 test "Best take is disabled while the band is in the air" {
