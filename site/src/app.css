@@ -1,6 +1,9 @@
 /* The stage is as wide as it can be while the desk under it still fits in the window. */
 .hall {
-  --stage-width: max(36rem, calc((100dvh - 20.5rem) * 1.95));
+  --stage-width: max(min(36rem, var(--sideways-width)), calc((100dvh - 21.75rem) * 1.95));
+
+  /* On a phone that's on its side, it leaves room for the coach. */
+  --sideways-width: max(22rem, (100dvh - 8.5rem) * 1.95);
   max-width: calc(var(--stage-width) + 19.75rem);
   margin-inline: auto;
   padding: 0 1rem 1rem;
@@ -24,7 +27,7 @@ aside { contain: size }
 .drop { min-height: 3.25rem; font: italic 800 1.25rem var(--font-heading) }
 
 @media (max-width: 54rem) {
-  .hall { max-width: min(54rem, max(24rem, 150dvh)); padding-inline: 0.5rem }
+  .hall { max-width: min(54rem, max(24rem, 150dvh), var(--sideways-width)); padding-inline: 0.5rem }
   header { gap: 0; min-height: 3.25rem }
   h1 { font-size: 0.95rem; line-height: 1 }
   h1 span { display: block }

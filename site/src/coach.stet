@@ -1,18 +1,31 @@
 // Help for a player who's stuck, which starts from the swings as he has set them.
 import ./game
 import ./rig
+import ./rules/forecast { pictures_for }
 import ./rules/goal { goal_from, hinted }
 import ./rules/solutions { Solutions }
 import ./saved
+
+pub var is_on = false
 
 // This is the slow part, and it's done once for a song.
 live solutions = Solutions(game.routine)
 
 live held_goal = goal_from(rig.settled, @solutions)
-live is_perfect = game.forecast.all(picture => picture.score == 100)
+pub live is_perfect = game.forecast.all(picture => picture.score == 100)
 
 // A gesture may come upon another way to score 100%, and then nothing needs to change.
 pub live target = if @is_perfect { rig.release } else { @held_goal }
+
+// These say who takes which ring in the goal.
+pub live target_pictures = pictures_for(game.routine, @target)
+
+pub fn turn_on() {
+  saved.mark_helped(game.song)
+  @is_on = true
+}
+
+pub fn turn_off() { @is_on = false }
 
 pub fn take_hint() {
   saved.mark_helped(game.song)

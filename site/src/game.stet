@@ -1,6 +1,7 @@
 // The song that's being worked on, and the show that plays it.
 import router
 import widgets/toasts
+import ./coach
 import ./rig
 import ./rules/band { Release }
 import ./rules/forecast { pictures_for }
@@ -87,6 +88,7 @@ task follow_address {
 fn open(next: Song) {
   rig.cancel()
   rig.forget_history()
+  coach.turn_off()
   @song = next
   @phase = :rigging
   @show = none
@@ -121,7 +123,9 @@ fn begin(next: Phase, release: Release) {
   if @is_playing { return }
   rehearse(0)
   @show = Show(@routine, release)
-  @is_solo = not saved.career.is_helped(@song)
+
+  // Coach counts even if the song's mark has gone, with a save that was spoiled or cleared.
+  @is_solo = not (saved.career.is_helped(@song) or coach.is_on)
   @clock_ms = -@count_in_ms
   @phase = next
 }

@@ -36,7 +36,8 @@ pub fn score_of(routine: Routine, release: Release) -> Int {
 pub fn after_hints(solutions: Solutions, take release: Release, order: [Singer]) -> Release {
   loop {
     wanted = goal_from(release, solutions)
-    singer = order.first_where(singer => release[Int(singer)] != wanted[Int(singer)]) else return release
+    singer =
+      order.first_where(singer => release[Int(singer)] != wanted[Int(singer)]) else return release
     release[Int(singer)] = hinted(release[Int(singer)], wanted[Int(singer)])
   }
 }

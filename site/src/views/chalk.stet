@@ -1,5 +1,6 @@
 // The marks that help with rigging: a ring for each place in a pose, and a dot for where the
 // chosen singer will be at each flash.
+import ../coach
 import ../game
 import ../rig
 import ../rules/band { Singer, Spot }
@@ -12,12 +13,12 @@ pub view Chalk() {
     for i, picture in game.forecast key i {
       <g class.faint={is_out_of_focus(i)} data-flash={i + 1}>
         <Outline pose={game.routine.poses[i]}/>
-        <Rings picture={picture}/>
+        <Rings flash={i} picture={picture}/>
       </g>
     }
     // Rings may overlap, so their numbers come after them all.
     for i, picture in game.forecast key i {
-      <g class.faint={is_out_of_focus(i)}><Numbers number={i + 1} picture={picture}/></g>
+      <g class.faint={is_out_of_focus(i)}><Numbers flash={i} picture={picture}/></g>
     }
     // The dots come last, so that no ring can cover one.
     for i, picture in game.forecast key i {
@@ -32,6 +33,15 @@ pub view Chalk() {
 
 fn is_out_of_focus(pose: Int) -> Bool { game.rehearsed_pose is some(other) and other != pose }
 
+// Whether the coach is sending the chosen singer to a ring.
+fn is_wanted(flash: Int, place: Int) -> Bool {
+  coach.is_on and coach.target_pictures[flash].casting[place] == rig.chosen
+}
+
+fn is_faded(flash: Int, place: Int) -> Bool {
+  coach.is_on and not coach.is_perfect and not is_wanted(flash, place)
+}
+
 pub view Outline(pose: Pose) {
   live points = pose.shape.outline(pose.places).map(spot => "{spot.x},{spot.y}").join(" ")
 
@@ -42,29 +52,39 @@ pub view EmptyRing(place: Spot) {
   <circle class="empty-ring" cx={place.x} cy={place.y} r={mark_radius}/>
 }
 
-// A ring takes the color of the singer who fills it.
-view Rings(picture: Picture) {
+// A ring takes the color of the singer who fills it. One that's wanted only has a halo round it.
+view Rings(flash: Int, picture: Picture) {
   for i, place in picture.places key i {
     <g
       class="ring"
       class.filled={picture.is_filled(i)}
+      class.wanted={is_wanted(flash, i)}
+      class.faded={is_faded(flash, i)}
       style.--singer={picture.casting[i].color}
       transform="translate({place.x} {place.y})"
     >
       <circle r={mark_radius}/>
+      if is_wanted(flash, i) {
+        <path
+          class="halo"
+          stroke={rig.chosen.color}
+          d="M 0 -37 A 37 37 0 0 0 0 37 A 37 37 0 0 0 0 -37"
+        />
+      }
     </g>
   }
 }
 
-view Numbers(number: Int, picture: Picture) {
+view Numbers(flash: Int, picture: Picture) {
   for i, place in picture.places key i {
     <text
       class="number"
       class.lit={picture.is_filled(i)}
+      class.faded={is_faded(flash, i)}
       style.--singer={picture.casting[i].color}
       transform="translate({place.x} {place.y})"
     >
-      {number}
+      {flash + 1}
     </text>
   }
 }

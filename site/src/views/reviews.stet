@@ -43,7 +43,9 @@ pub view Reviews(show: Show) {
           if @disc is some(disc) { "“{game.song.title()}” goes {disc.name}. " }
           {next_goal(@score)}
         </p>
-        if game.is_solo { <p class="unaided">"It was a solo show, rigged with no help."</p> }
+        if game.is_solo {
+          <p class="unaided">"It was a solo show, rigged with no help."</p>
+        }
       </hgroup>
       if @disc is some(disc) { <Record disc={disc}/> }
       <p class="total">"{@score}%"</p>

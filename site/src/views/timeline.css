@@ -1,6 +1,10 @@
 .timeline { position: relative; height: 3.75rem; border-radius: 8px; background: var(--panel) }
 .timeline:has(:focus-visible) { outline: 2px solid var(--ring); outline-offset: 2px }
 
+@media (max-height: 30rem) {
+  .timeline { height: 2.25rem }
+}
+
 svg, input { position: absolute; inset: 0; width: 100%; height: 100%; margin: 0 }
 
 /* The slider is unseen, and has a thin thumb so that the playhead lands under the pointer. */

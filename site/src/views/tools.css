@@ -1,11 +1,11 @@
-.tools { display: flex; flex-flow: row nowrap; align-items: center; gap: 0.1rem; margin: 0; padding: 0; border: 0 }
-.coach { flex: 1; margin: 0; padding-inline: 0.25rem; color: var(--chalk); font-size: 0.9rem; line-height: 1.25 }
+.tools { container: tools / inline-size; display: flex; flex-flow: row wrap; align-items: center; gap: 0.1rem; margin: 0; padding: 0; border: 0 }
+.coach { flex: 1 0 100%; margin: 0; padding-inline: 0.25rem; color: var(--chalk); font-size: 0.9rem; line-height: 1.25 }
+.switch { display: flex; align-items: center; gap: 0.4rem; margin: 0 auto 0 0; padding-inline: 0.25rem; font-size: 0.9rem; font-weight: 700 }
+.tools :global(.price) { flex: 1 }
 
 /* The coach keeps one height whatever he says, so that the desk doesn't jump under a finger. */
-@media (max-width: 72rem), (max-height: 46rem) {
+@container tools (max-width: 40rem) {
   .coach { align-content: center; height: 2.5em; font-size: 0.8rem }
-}
-
-@media (max-width: 32rem) {
-  .coach { height: 3.75em }
+  .tools :global(.price) { flex-basis: 100%; order: 1 }
+  button:not(.icon) { padding-inline: 0.3rem }
 }

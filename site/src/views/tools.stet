@@ -1,9 +1,12 @@
-// The row between the stage and the desk.
+// The rows between the stage and the desk.
 import icons { Icon }
+import ../coach
 import ../game
 import ../rig
+import ../rules/advice { advice_for, all_filled }
 import ../rules/songs { opening_release }
 import ../saved
+import ./hints { HelpWarning }
 
 live filled = game.forecast.sum(picture => picture.filled_count())
 live marks = game.forecast.size * 5
@@ -12,10 +15,12 @@ live advice: Text = if game.phase == :demonstrating {
   "This is the choreographer's own release. It isn't scored."
 } else if game.is_playing {
   "Hold tight, boys."
+} else if coach.is_on {
+  advice_for(rig.chosen, rig.release, coach.target)
 } else if game.rehearsal_tick > 0 {
   "Rehearsing. Tune the swings from the desk, or press a singer to go back to the start."
 } else if @filled == @marks {
-  "Every mark is filled. Drop them!"
+  all_filled
 } else if rig.release == opening_release {
   "Drag a singer. His dots show where he'll be at each flash: land them in the rings."
 } else {
@@ -27,6 +32,17 @@ pub view Tools() {
 
   <fieldset class="tools" aria-label="Tools" disabled={game.is_playing}>
     <p class="coach" role="status">{@advice}</p>
+    <label class="switch">
+      <input
+        type="checkbox"
+        role="switch"
+        autocomplete="off"
+        checked={coach.is_on}
+        on.change={if checked { coach.turn_on() } else { coach.turn_off() }}
+      />
+      "Coach"
+    </label>
+    <HelpWarning subject="Turning it on"/>
     <button
       class="ghost small icon"
       aria-label="Undo"

@@ -1,0 +1,161 @@
+import test_tabs { BrowserTab, css, open_blank_tab, open_tab, wait }
+import ./testing {
+  all_but_ash, another_way_to_the_top, drawn_at, is_helped, numbers_in, play_first_song,
+  point_on_stage, rig_all, setting_of, swings_in,
+}
+
+with test_tabs
+
+fn coached(song: Str) -> BrowserTab {
+  tab = open_tab("/?song={song}")
+  tab.click("Coach")
+  tab
+}
+
+fn line_in(tab: BrowserTab) -> Text { tab.texts(css(".coach")).join("") }
+
+const nothing_to_do = "Every mark is filled. Drop them!"
+
+test "the coach picks out one ring for each flash, and says which way to go" {
+  tab = coached("strings")
+  expect line_in(tab) == "Ash needs a longer rope and more pull."
+  expect tab.count(css(".ring.wanted .halo")) == 4 and tab.count(css(".ring.faded")) == 16
+  expect tab.texts(css(".number:not(.faded)")) == ["1", "2", "3", "4"]
+  expect tab.count(css(".wanted.filled, .wanted.faded")) == 0
+
+  tab.click("Dex")
+  expect line_in(tab) == "Dex needs a slightly shorter rope and more pull."
+  tab.click("Hint: Dex's rope")
+  expect setting_of(tab, 4) == "3.9 m 25°" and line_in(tab) == "Dex needs more pull."
+  tab.click("Hint: Dex's pull")
+  expect setting_of(tab, 4) == "3.9 m 50°" and line_in(tab) == "Dex is set. Try Ash."
+  expect tab.is_disabled("Dex is set") and tab.count(css(".wanted.filled")) == 4
+
+  tab.reload()
+  expect not tab.is_checked("Coach") and tab.count(css(".wanted, .faded")) == 0
+}
+
+test "the coach speaks of whoever is chosen" {
+  tab = coached("step_up")
+  tab.click("Benji")
+  expect line_in(tab) == "Benji needs a longer rope and slightly more pull."
+  expect numbers_in(tab, ".ring.wanted", "transform") == [85.0, 378.0]
+  tab.click("Cruz")
+  expect line_in(tab) == "Cruz is set. Try Ash."
+  tab.click("Eli")
+  expect line_in(tab) == "Eli needs a shorter rope."
+  tab.click("Hint: Eli's rope")
+  expect setting_of(tab, 5) == "2.5 m 25°" and line_in(tab) == "Eli is set. Try Ash."
+}
+
+test "the coach asks nothing of a perfect release, and fades no ring" {
+  tab = open_tab("/?song=top")
+  rig_all(tab, another_way_to_the_top)
+  tab.click("Coach")
+  expect line_in(tab) == nothing_to_do and tab.count(css(".faded")) == 0
+}
+
+test "turning Coach on is help, and a change of song turns it off" {
+  (tab, other) = (open_tab("/"), open_tab("/"))
+  expect tab.texts(css(".tools .price"))
+    == ["Turning it on marks this song as helped for good, so no later show is solo."]
+  tab.click("Coach")
+  expect is_helped(tab) and is_helped(other) and not other.is_checked("Coach")
+  tab.click("Coach")
+  expect is_helped(tab) and tab.has_text(css(".coach"), "Drag a singer")
+  tab.click("Coach")
+  tab.click("Setlist")
+  tab.click(css(".track b", text: "V for Valerie"))
+  expect not tab.is_checked("Coach") and not is_helped(tab)
+  tab.back()
+  expect not tab.is_checked("Coach") and is_helped(tab)
+}
+
+test "the coach talks through a rehearsal, is quiet in a show, and leaves the keys working" {
+  tab = coached("step_up")
+  tab.press_in("Coach", "3")
+  tab.type("Rehearse", "8")
+  expect line_in(tab) == "Cruz is set. Try Ash."
+  tab.press_in("Coach", "d")
+  expect line_in(tab) == "Hold tight, boys." and tab.count(css(".wanted, .faded")) == 0
+  tab.press("d")
+  expect line_in(tab) == "Cruz is set. Try Ash."
+}
+
+test "a coached show isn't solo, even if the save has been spoiled meanwhile" {
+  tab = coached("step_up")
+  tab.store(:local, "five-singers.career", "spoiled")
+  expect play_first_song(tab) == "37%" and tab.count(css(".solo")) == 0
+}
+
+// Drags Ash to where a setting starts him, and doesn't let go.
+fn pull_ash_to(tab: BrowserTab, rope: Int, pull: Int) {
+  (length, angle) = (F64(rope) * 10.0, F64(pull).to_radians())
+  point_on_stage(tab, -240.0 - length * angle.sin(), length * angle.cos())
+}
+
+fn grab_ash(tab: BrowserTab) {
+  tab.click("Ash")
+  (x, y) = drawn_at(tab, "ash")
+  point_on_stage(tab, x, y)
+  tab.pointer_down()
+}
+
+// The goal has Ash at 4.7/33. The same ring takes him at 4.9/36, but the others are still out.
+test "the goal holds still during a drag, and moves when it ends" {
+  tab = coached("step_up")
+  grab_ash(tab)
+  pull_ash_to(tab, 49, 36)
+  expect line_in(tab) == "Ash needs a slightly shorter rope and slightly less pull."
+  tab.pointer_up()
+  expect line_in(tab) == "Ash is set. Try Benji."
+}
+
+test "the goal holds still during a slide, whatever another tab does" {
+  (tab, other) = (coached("step_up"), open_tab("/"))
+  slider = tab.bounding_box("Eli's pull")
+  tab.point_at("Eli's pull", slider.width - 1.0, slider.height / 2.0)
+  tab.pointer_down()
+  expect line_in(tab) == "Eli needs a shorter rope and less pull."
+  other.type("Eli's rope", "20")
+  other.type("Ash's rope", "49")
+  other.type("Ash's pull", "36")
+  other.click("Ash")
+  tab.press("1")
+  expect line_in(tab) == "Ash needs a slightly shorter rope and slightly less pull."
+  tab.pointer_up()
+  expect tab.has_text(css(".coach"), "Ash is set.")
+}
+
+// The goal has Ash at 4.8/48.
+test "a drag that comes upon another perfect release isn't asked to leave it" {
+  tab = coached("step_up")
+  rig_all(tab, all_but_ash)
+  grab_ash(tab)
+  pull_ash_to(tab, 49, 49)
+  expect swings_in(tab) == "4.9/49 4.4/16 3.9/27 3.0/27 2.3/26"
+  expect line_in(tab) == nothing_to_do and tab.count(css(".faded")) == 0
+  expect tab.is_disabled("Ash is set")
+  pull_ash_to(tab, 44, 48)
+  expect line_in(tab) == "Ash needs a longer rope."
+}
+
+test "on a phone, the switch, its words and the stage fit the screen together" {
+  tab = open_blank_tab()
+  tab.add_touch_screen()
+  tab.visit("/?song=strings")
+  tab.tap("Coach")
+  for (width, height) in [(320, 568), (390, 664), (568, 320), (667, 375), (844, 390), (915, 412)] {
+    tab.resize(width, height)
+    (stage, tools) = (tab.bounding_box(css("#stage")), tab.bounding_box(css(".tools")))
+    expect tools.y + tools.height - stage.y <= F64(height)
+    expect not tab.overflows_horizontally(css("html"))
+  }
+}
+
+test "the hint stays under the pointer when the warning goes" {
+  tab = open_tab("/?song=strings")
+  before = tab.bounding_box(css("#hint"))
+  tab.click(css("#hint"))
+  expect is_helped(tab) and (tab.bounding_box(css("#hint")).y - before.y).abs() < 1.0
+}
