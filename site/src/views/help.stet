@@ -44,9 +44,20 @@ view Help(on.close) {
           "Set his rope first, so that his dotted arc runs through a ring of each number. Then tune his pull. A longer rope swings more slowly, and a wide swing takes slightly longer than a narrow one."
         </p>
         <p>"Press a pose's card, or slide along the waves, to rehearse that moment."</p>
+        <h3>"Getting help"</h3>
+        <p>
+          "Help aims at the nearest swings that score 100%, moving as few singers as it can, and then by as few steps. Coach picks out the chosen singer's rings, and the line under the waves says which way he must go. “Slightly” means one to three steps of 0.1 m or 1°. Coach is off after a reload or a change of song."
+        </p>
+        <p>"A hint sets his rope, and the next one his pull. Show me plays the choreographer's own release."</p>
         <h3>"The score"</h3>
         <p>
           "Each picture matches its five rings to five different singers, in the way that scores best. A singer within {mark_radius} cm of the ring that he's matched to gets full marks. If he's more use elsewhere, a ring may stay dark with a dot in it. The pictures are averaged, and a song goes {@discs}. Every song can reach 100%."
+        </p>
+        <p>
+          "Coach, a hint or Show me marks the song as helped, for good. A show that's dropped before then is solo, and each song keeps its best solo score beside its best. Discs go by the best."
+        </p>
+        <p>
+          "Best take puts back the swings that earned the song's best score, or the latest of those that tie. It can be undone, and doesn't count as help."
         </p>
       </div>
       <shortcuts.Sheet class="keys" commands={keys.commands}/>
