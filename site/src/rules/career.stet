@@ -108,8 +108,8 @@ pub fn Career.record(edit self, song: Song, score: Percent, release: Release, is
   claim identical(@releases, old @releases) and identical(@helped, old @helped)
 
   if score >= (@best(song) else 0) { @takes[song.id()] = release }
-  if is_solo { @solos[song.id()] = max(score, @best_solo(song) else 0) }
   @scores[song.id()] = max(score, @best(song) else 0)
+  if is_solo { @solos[song.id()] = max(score, @best_solo(song) else 0) }
 }
 
 // Where to pick up: the first song on the tour that has no disc, or else the encores.
