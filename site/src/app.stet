@@ -1,9 +1,11 @@
 import icons { Icon }
 import widgets/toasts
+import ./coach
 import ./game
 import ./keys
 import ./rig
 import ./rules/career { Career }
+import ./rules/goal { hinted }
 import ./rules/show { Show }
 import ./saved
 import ./speakers
@@ -27,6 +29,18 @@ claim before saved.record(_, score, release, _) {
 
 // It's saved for the song that's open, and never for a demonstration.
 claim before saved.record(song, _, _, _) { song == game.song and game.phase == :performing }
+
+// It's saved as solo just if it was solo at the drop.
+claim before saved.record(_, _, _, is_solo) { is_solo == game.is_solo }
+
+// Help marks the song that's open, and a demonstration doesn't start until it has.
+claim before saved.mark_helped(song) { song == game.song }
+
+claim before game.begin(phase, _) {
+  if phase == :demonstrating { saved.mark_helped returned _ }
+}
+
+claim never uses hinted except [coach.take_hint]
 
 // A show that isn't a demonstration is dropped from the player's own swings.
 claim before game.begin(phase, release) {

@@ -21,6 +21,8 @@ pub live target = if @is_perfect { rig.release } else { @held_goal }
 pub live target_pictures = pictures_for(game.routine, @target)
 
 pub fn turn_on() {
+  claim saved.mark_helped called
+
   saved.mark_helped(game.song)
   @is_on = true
 }
@@ -28,6 +30,8 @@ pub fn turn_on() {
 pub fn turn_off() { @is_on = false }
 
 pub fn take_hint() {
+  claim saved.mark_helped called
+
   saved.mark_helped(game.song)
   singer = copy rig.chosen
   rig.adjust(singer, hinted(rig.release[Int(singer)], @target[Int(singer)]))

@@ -119,13 +119,17 @@ pub fn demonstrate() {
 
 fn begin(next: Phase, release: Release) {
   claim if not old @is_playing { @phase == next and @show?.release == release }
+  claim if not old @is_playing {
+    @is_solo == not old (saved.career.is_helped(@song) or coach.is_on)
+  }
 
   if @is_playing { return }
-  rehearse(0)
-  @show = Show(@routine, release)
 
   // Coach counts even if the song's mark has gone, with a save that was spoiled or cleared.
-  @is_solo = not (saved.career.is_helped(@song) or coach.is_on)
+  has_had_help = saved.career.is_helped(@song) or coach.is_on
+  rehearse(0)
+  @show = Show(@routine, release)
+  @is_solo = not has_had_help
   @clock_ms = -@count_in_ms
   @phase = next
 }

@@ -48,7 +48,11 @@ pub fn best_casting(points: Points) -> Casting {
 
 // The 120 ways to give each place a different singer.
 pub fn all_castings() -> List<Casting> {
-  List.filled_by(casting_count, number => numbered(number)).filter(has_no_repeats)
+  claim every casting: Casting { result.has(casting) == has_no_repeats(casting) }
+
+  all = List.filled_by(casting_count, number => numbered(number))
+  prove every casting: Casting { all[number_of(casting)] == casting } by { has_a_number(casting) }
+  all.filter(has_no_repeats)
 }
 
 spec fn is_no_better(points: Points, other: Casting, best: Casting) -> Bool {

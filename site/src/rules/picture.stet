@@ -132,3 +132,10 @@ pub proof fn perfect_means_every_mark_was_hit(picture: Picture) {
   require picture.score == 100
   claim every place in 0..5 { is_on_mark(picture.places[place], picture.singer_at(place)) }
 }
+
+pub proof fn the_same_spots_score_the_same(one: Picture, other: Picture) {
+  require one.places == other.places and one.singers == other.singers
+  claim one.score == other.score
+
+  prove has_no_repeats(one.casting) and has_no_repeats(other.casting)
+}

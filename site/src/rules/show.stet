@@ -76,3 +76,17 @@ pub proof fn the_solution_is_perfect(show: Show) {
     picture.hitting_every_mark_is_perfect(taken, [:ash, :benji, :cruz, :dex, :eli])
   }
 }
+
+// So a best take earns its score again.
+pub proof fn the_same_swings_score_the_same(first: Show, again: Show) {
+  require first.routine == again.routine and first.release == again.release
+  require first.is_over() and again.is_over()
+  claim first.score() == again.score()
+
+  prove every i, taken in first.pictures { taken.score == again.pictures[i].score } by {
+    picture.the_same_spots_score_the_same(taken, again.pictures[i])
+  }
+
+  prove first.pictures.map(taken => Int(taken.score))
+    == again.pictures.map(taken => Int(taken.score))
+}

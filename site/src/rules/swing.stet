@@ -21,9 +21,21 @@ pub data Swing { rope: Rope, pull: Pull }
 Swing is Json
 
 pub fn all_swings() -> List<Swing> {
+  claim every swing: Swing { result.has(swing) }
+
   var swings = List<Swing>()
   for rope in shortest_rope..=longest_rope {
-    for pull in 0..=furthest_pull { swings.push(Swing { rope, pull }) }
+    invariant every swing: Swing {
+      if swing.rope < rope { swings.has(swing) }
+    }
+
+    for pull in 0..=furthest_pull {
+      invariant every swing: Swing {
+        if swing.rope < rope or (swing.rope == rope and swing.pull < pull) { swings.has(swing) }
+      }
+
+      swings.push(Swing { rope, pull })
+    }
   }
 
   swings

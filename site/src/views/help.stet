@@ -48,7 +48,9 @@ view Help(on.close) {
         <p>
           "Help aims at the nearest swings that score 100%, moving as few singers as it can, and then by as few steps. Coach picks out the chosen singer's rings, and the line under the waves says which way he must go. “Slightly” means one to three steps of 0.1 m or 1°. Coach is off after a reload or a change of song."
         </p>
-        <p>"A hint sets his rope, and the next one his pull. Show me plays the choreographer's own release."</p>
+        <p>
+          "A hint sets his rope, and the next one his pull. Show me plays the choreographer's own release."
+        </p>
         <h3>"The score"</h3>
         <p>
           "Each picture matches its five rings to five different singers, in the way that scores best. A singer within {mark_radius} cm of the ring that he's matched to gets full marks. If he's more use elsewhere, a ring may stay dark with a dot in it. The pictures are averaged, and a song goes {@discs}. Every song can reach 100%."
