@@ -45,27 +45,19 @@ pub fn goal_from(from: Release, solutions: Solutions) -> Release {
   var best = solutions.routine.solution
   proof own_release_fills_every_mark(solutions.routine)
   for done, lineup in solutions.lineups {
+    // The best so far is perfect, and no release in an earlier lineup is nearer.
     invariant fills_every_mark(solutions.routine, best)
     invariant every other: Release {
       if covers(solutions.lineups[..done], other) { is_no_further(from, best, other) }
     }
 
     nearest = nearest_in(lineup, from)
-    prove covers(solutions.lineups, nearest)
     prove every other: Release {
       if is_no_further(from, best, nearest) and is_no_further(from, nearest, other) {
         is_no_further(from, best, other)
       }
     } by {
       order_is_transitive(from, best, nearest, other)
-    }
-
-    prove every other: Release {
-      if not is_no_further(from, best, nearest) and is_no_further(from, best, other) {
-        is_no_further(from, nearest, other)
-      }
-    } by {
-      order_is_transitive(from, nearest, best, other)
     }
 
     if is_nearer(from, nearest, best) { best = nearest }

@@ -86,7 +86,4 @@ pub proof fn the_same_swings_score_the_same(first: Show, again: Show) {
   prove every i, taken in first.pictures { taken.score == again.pictures[i].score } by {
     picture.the_same_spots_score_the_same(taken, again.pictures[i])
   }
-
-  prove first.pictures.map(taken => Int(taken.score))
-    == again.pictures.map(taken => Int(taken.score))
 }

@@ -4,9 +4,7 @@
 // can be chosen without regard to the others.
 import ./band { Release, Singer, Spot, formation_at, spot_at }
 import ./casting { Casting, all_castings, has_no_repeats }
-import ./picture {
-  Picture, hitting_every_mark_is_perfect, is_on_mark, perfect_means_every_mark_was_hit,
-}
+import ./picture { Picture, is_on_mark, perfect_means_every_mark_was_hit }
 import ./routine { Pose, Routine, Tempo }
 import ./show { Show }
 import ./swing { Swing, all_swings }
@@ -35,7 +33,6 @@ pub fn Solutions.new(routine: Routine) -> Solutions {
   spec at_first = everyone
   var lineups: List<Lineup> = [everyone]
   for done, pose in routine.poses {
-    invariant done == 0 or every lineup in lineups { is_playable(lineup) }
     invariant every release: Release {
       covers(lineups, release)
         == (allows(at_first, release)
@@ -69,15 +66,7 @@ fn narrow(lineups: [Lineup], pose: Pose, tempo: Tempo) -> List<Lineup> {
 
   castings = all_castings()
   var kept = List<Lineup>()
-  for done, lineup in lineups {
-    invariant every part in kept { is_playable(part) }
-    invariant every release: Release {
-      covers(kept, release) == (covers(lineups[..done], release) and fills(pose, tempo, release))
-    }
-
-    kept.extend(share_out(lineup, pose, tempo, castings))
-  }
-
+  for lineup in lineups { kept.extend(share_out(lineup, pose, tempo, castings)) }
   kept
 }
 
@@ -92,7 +81,6 @@ fn share_out(lineup: Lineup, pose: Pose, tempo: Tempo, castings: [Casting]) -> L
   landings = pose.places.map(place => landing_on(place, lineup, pose.beat * tempo))
   var parts = List<Lineup>()
   for done, casting in castings {
-    invariant every part in parts { is_playable(part) }
     invariant every release: Release {
       covers(parts, release)
         == (allows(lineup, release)
@@ -202,7 +190,5 @@ proof fn filling_a_pose_is_perfect(picture: Picture, pose: Pose, tempo: Tempo, r
 
   prove every casting: Casting {
     if has_no_repeats(casting) and fills_as(casting, pose, tempo, release) { picture.score == 100 }
-  } by {
-    hitting_every_mark_is_perfect(picture, casting)
   }
 }

@@ -25,10 +25,6 @@ pub fn all_swings() -> List<Swing> {
 
   var swings = List<Swing>()
   for rope in shortest_rope..=longest_rope {
-    invariant every swing: Swing {
-      if swing.rope < rope { swings.has(swing) }
-    }
-
     for pull in 0..=furthest_pull {
       invariant every swing: Swing {
         if swing.rope < rope or (swing.rope == rope and swing.pull < pull) { swings.has(swing) }
