@@ -44,7 +44,8 @@ then his smallest pull, and so on down to Eli. It's worked out after each change
 during a drag or a slide, except that swings which score 100% are their own goal even then.
 
 - **Coach** picks out the rings that the chosen singer takes in the goal, and says which way he must
-  go. It's off after a reload or a change of song, and can't be switched during a show.
+  go. It's off after a reload or a change of song, and can't be switched during a show. Rehearsing
+  a pose still dims the other poses' rings.
 - **A hint** gives him the goal's rope, and then its pull.
 - **Show me** plays the release behind the routine.
 
@@ -53,7 +54,8 @@ wasn't yet helped at the drop, and each song keeps its best solo score beside it
 the choice of the next song go by the best.
 
 **Best take** puts back the swings that earned the best score, the latest if there's a tie. It's one
-step for Undo, and isn't help. A save from before all this has no solo scores, takes or marks.
+step for Undo, and isn't help. A save from before all this has no solo scores, takes or marks, and
+a tab that's still running that older page drops them when it saves.
 
 These must always hold:
 
@@ -82,13 +84,23 @@ These must always hold:
   marks, and a show does just when all its pictures do (picture.stet, show.stet).
 - A show's score is the average of its pictures, rounded down. It's silver from 65%, gold from 85%
   and platinum at 100% (show.stet, career.stet).
-- Recording a score keeps the better of it and that song's best, and changes nothing else. Setting a
-  song's swings changes nothing else either, and no method of a career lowers a score (career.stet).
+- **The goal scores 100%, and no release that does is nearer,** ties included. Swings are their own
+  goal just when they score 100% (solutions.stet, goal.stet).
+- **Every hint brings the goal nearer,** whichever singer takes it, though the goal may then move.
+  So hints can't go round in circles, and they stop only at 100% (goal.stet).
+- **The same swings always earn the same score** in a routine (show.stet). Recording a score keeps
+  the better of it and that song's best, and its swings become the take just when it equals or beats
+  that best (career.stet).
+- **A solo score never exceeds the best,** and only a solo show changes it. No method of a career
+  lowers either score, or takes away a song's mark. Recording a score, marking a song and setting
+  its swings each leave the other songs alone (career.stet).
 - Every song has an id of its own, which leads back to it from a link (songs.stet).
 - The page asks to save a score only for the show on stage, once that has ended, under the song
-  that's open, and never during a demonstration. Drop them! starts a show from the player's own
-  swings. Only saving a score, the swings or the sound's switch writes to the browser's storage
-  (app.stet, game.stet). These rest on Stet's experimental model of a page.
+  that's open, with the swings that were dropped, and never during a demonstration. Drop them!
+  starts a show from the player's own swings, which is solo just if the song is unmarked and Coach
+  is off. Coach, a hint and Show me each ask to mark the open song. Only saving a score, a mark, the
+  swings or the sound's switch writes to the browser's storage (app.stet, game.stet, coach.stet).
+  These rest on Stet's experimental model of a page.
 
 ### Where the proofs stop
 
@@ -97,7 +109,8 @@ drawn or what the browser stores. That a routine has at least one marked beat, a
 are in order, is a condition of making one, which is checked at run time.
 
 That a finished show is scored at all, and that a save writes what it was asked to and keeps the
-rest, are only tested. So is how the points fall on either side of 75 cm. If two tabs save within a
+rest, are only tested. So are how the points fall on either side of 75 cm, that a mark reaches the
+other tabs, and that a show stays solo or not from its drop to its end. If two tabs save within a
 few milliseconds of each other, the browser may lose one of the changes.
 
 ### Only tested
@@ -109,6 +122,9 @@ few milliseconds of each other, the browser may lose one of the changes.
 - The page draws and reports what the rules return. Page tests read back the band on stage, each
   card, each photograph and who poses in it, the rings, the scores and the captions, and compare
   them with figures from a separate program. They count one flash for each marked beat.
+- The page gives the goal's search the right swings, and holds the goal still during a gesture. The
+  coach's words and rings, the hint and Best take are read back from the page. The goal is also
+  compared with a plain search, and slow/encores.stet solves every encore by hints.
 - The sliders reach both ends of the ropes' and pulls' ranges, so any release can be set.
 - Dragging, an interrupted touch, the keys, Undo, saving, a spoiled save, a hidden tab, several tabs
   at once, links and the phone's layout.
@@ -136,10 +152,11 @@ encores have two poses, and the rest have three. Nos. 1228 and 8384 happen to be
 ## The code
 
 - site/src/rules has the rules, as plain values and functions. composer.stet searches for releases
-  that make tidy shapes, and songs.stet has the best that it found. survey.stet measures routines
-  for the tests.
-- game.stet, rig.stet and saved.stet in site/src have the page's state, and keys.stet and
-  speakers.stet have the keyboard and the sound.
+  that make tidy shapes, and songs.stet has the best that it found. solutions.stet finds all of a
+  routine's perfect releases, once for each song, and goal.stet picks the nearest. survey.stet
+  measures routines for the tests.
+- game.stet, rig.stet, coach.stet and saved.stet in site/src have the page's state, and keys.stet
+  and speakers.stet have the keyboard and the sound.
 - site/src/views has what's drawn, with each file's styles and tests beside it.
 
 Of Stet's parts, it uses the look, icons, dialog, toasts, shortcuts and extra/undo. It leaves
