@@ -149,6 +149,7 @@ test "on a phone, the switch, its words and the stage fit the screen together" {
     tab.resize(width, height)
     (stage, tools) = (tab.bounding_box(css("#stage")), tab.bounding_box(css(".tools")))
     expect tools.y + tools.height - stage.y <= F64(height)
+    expect tab.bounding_box("Best take").y == tab.bounding_box("Start over").y
     expect not tab.overflows_horizontally(css("html"))
   }
 }

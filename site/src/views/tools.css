@@ -7,5 +7,5 @@
 @container tools (max-width: 40rem) {
   .coach { align-content: center; height: 2.5em; font-size: 0.8rem }
   .tools :global(.price) { flex-basis: 100%; order: 1 }
-  button:not(.icon) { padding-inline: 0.3rem }
+  button:not(.icon) { padding-inline: 0.25rem; font-size: 0.8rem }
 }
