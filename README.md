@@ -36,6 +36,24 @@ goes back as far as the last reload, change of song, or change to that song's sw
 If the save can't be read, the page says so and starts afresh. The browser keeps the old text under
 "five-singers.career.unread".
 
+### Locks
+
+Each singer has a padlock on the desk, and L switches the chosen singer's. On a phone, the row of
+faces shows who's locked. A locked singer's sliders and arrow keys don't move him, a press on the
+stage passes over him, and Start over resets only the others. He can still be chosen, to see his dots.
+
+- Locking isn't a step for Undo. Undo and Redo unlock anyone they move, and so do a hint and Best
+  take. The goal takes no notice of locks, so Coach may ask for a change to a locked singer.
+- A padlock can't be switched during a show, a drag or a slide. A slide lasts for as long as the
+  slider is held, even where it started.
+- Locks belong to their tab, so another tab can still move him. They aren't saved, and go with a
+  reload or a change of song.
+
+These must always hold:
+
+- Nothing done in a tab moves a singer while he's locked there.
+- Locking or unlocking changes no swing and no score, and isn't help.
+
 ### Help
 
 Help aims at **the goal,** which is the nearest release that scores 100%. It changes the fewest
@@ -46,7 +64,9 @@ during a drag or a slide, except that swings which score 100% are their own goal
 - **Coach** picks out the rings that the chosen singer takes in the goal, and says which way he must
   go. It's off after a reload or a change of song, and can't be switched during a show. Rehearsing
   a pose still dims the other poses' rings.
-- **A hint** gives him the goal's rope, and then its pull.
+- **A hint** gives him the goal's rope, and then its pull. Until the song is helped, the button reads
+  "Hint for Ash", or whoever is chosen, and is disabled only during a show or at 100%. Pressing it
+  then marks the song even if he needs nothing.
 - **Show me** plays the release behind the routine.
 
 Any of these marks the song as helped, for good and in every tab. A show is **solo** if its song
@@ -55,12 +75,14 @@ the choice of the next song go by the best.
 
 **Best take** puts back the swings that earned the best score, the latest if there's a tie. It's one
 step for Undo, and isn't help. A save from before all this has no solo scores, takes or marks, and
-a tab that's still running that older page drops them when it saves.
+a tab that's still running that older page drops them when it saves. If a song loses its mark while
+Coach is on, it's marked again at once.
 
 These must always hold:
 
 - From any swings, in any song, taking hints in any order ends at 100%. Neither a hint nor the coach
   asks for a change to swings that already score 100%.
+- Until a song is helped, the page gives away nothing of its goal.
 - Dropping a song's best take earns exactly its best score.
 - A solo score never falls, never exceeds the best, and never comes from a show dropped after help.
 
