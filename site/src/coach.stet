@@ -1,6 +1,7 @@
 // Help for a player who's stuck, which starts from the swings as he has set them.
 import ./game
 import ./rig
+import ./rules/band { Release }
 import ./rules/forecast { pictures_for }
 import ./rules/goal { goal_from, hinted }
 import ./rules/solutions { Solutions }
@@ -15,10 +16,13 @@ live held_goal = goal_from(rig.settled, @solutions)
 pub live is_perfect = game.forecast.all(picture => picture.score == 100)
 
 // A gesture may come upon another way to score 100%, and then nothing needs to change.
-pub live target = if @is_perfect { rig.release } else { @held_goal }
+live goal = if @is_perfect { rig.release } else { @held_goal }
+
+// The views aren't told the goal until the song is helped, so they can't give any of it away.
+pub live target: Release? = if saved.career.is_helped(game.song) { @goal } else { none }
 
 // These say who takes which ring in the goal.
-pub live target_pictures = pictures_for(game.routine, @target)
+pub live target_pictures = @target.map(swings => pictures_for(game.routine, swings))
 
 pub fn turn_on() {
   claim saved.mark_helped called
@@ -34,6 +38,6 @@ pub fn take_hint() {
 
   saved.mark_helped(game.song)
   singer = copy rig.chosen
-  rig.adjust(singer, hinted(rig.release[Int(singer)], @target[Int(singer)]))
+  rig.adjust(singer, hinted(rig.release[Int(singer)], @goal[Int(singer)]))
   rig.commit()
 }

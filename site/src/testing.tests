@@ -87,6 +87,8 @@ pub fn swings_in(tab: BrowserTab) -> Text {
   List.filled_by(5, i => setting_of(tab, i + 1).replace(" m ", "/").replace("°", "")).join(" ")
 }
 
+pub const untouched = "3.0/25 3.4/25 3.8/25 4.2/25 4.6/25"
+
 // These score 81% in the first song, and only Ash has to move.
 pub const all_but_ash = [(30, 25), (44, 16), (39, 27), (30, 27), (23, 26)]
 

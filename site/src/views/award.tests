@@ -24,9 +24,7 @@ test "a solo score stops rising once a hint is taken, even one that's undone" {
   expect drops_solo(tab) and scores_in(tab) == ["37%", "Solo 37%"]
   rig_all(tab, all_but_ash)
   expect drops_solo(tab) and scores_in(tab) == ["81%", "Solo 81%"]
-  for button in ["Ash", "Hint: Ash's rope", "Hint: Ash's pull", "Undo", "Undo"] {
-    tab.click(button)
-  }
+  for button in ["Ash", "Hint for Ash", "Hint: Ash's pull", "Undo", "Undo"] { tab.click(button) }
 
   tab.reload()
   expect setting_of(tab, 1) == "3.0 m 25°" and is_helped(tab)
@@ -64,7 +62,7 @@ test "a show that was dropped before another tab's hint is solo, and the next on
   rig_all(first, all_but_ash)
   first.click("Drop them!")
   wait(1s)
-  second.click("Hint: Ash's rope")
+  second.click("Hint for Ash")
   expect ends_solo(first) and scores_in(first) == ["81%", "Solo 81%"]
   expect setting_of(first, 1) == "4.8 m 25°"
   first.click("Best take")
@@ -91,7 +89,7 @@ test "help that couldn't be saved at the time still counts" {
   tab = open_tab("/")
   tab.click("More pull for Eli")
   tab.set_storage_full(true)
-  tab.click("Hint: Eli's rope")
+  tab.click("Hint for Eli")
   expect not drops_solo(tab)
   tab.set_storage_full(false)
   tab.click("More pull for Eli")

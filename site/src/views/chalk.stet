@@ -35,7 +35,9 @@ fn is_out_of_focus(pose: Int) -> Bool { game.rehearsed_pose is some(other) and o
 
 // Whether the coach is sending the chosen singer to a ring.
 fn is_wanted(flash: Int, place: Int) -> Bool {
-  coach.is_on and coach.target_pictures[flash].casting[place] == rig.chosen
+  coach.is_on
+    and coach.target_pictures is some(pictures)
+    and pictures[flash].casting[place] == rig.chosen
 }
 
 fn is_faded(flash: Int, place: Int) -> Bool {

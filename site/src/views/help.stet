@@ -49,7 +49,7 @@ view Help(on.close) {
           "Help aims at the nearest swings that score 100%, moving as few singers as it can, and then by as few steps. Coach picks out the chosen singer's rings, and the line under the waves says which way he must go. “Slightly” means one to three steps of 0.1 m or 1°. Coach is off after a reload or a change of song."
         </p>
         <p>
-          "A hint sets his rope, and the next one his pull. Show me plays the choreographer's own release."
+          "A hint sets his rope, and the next one his pull. Asking for one counts as help, even if he turns out to be set. Show me plays the choreographer's own release."
         </p>
         <h3>"The score"</h3>
         <p>

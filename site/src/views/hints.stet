@@ -7,17 +7,20 @@ import ../saved
 
 pub view Hints() {
   live swing = rig.release[Int(rig.chosen)]
-  live wanted = coach.target[Int(rig.chosen)]
-  live offer: Text = if @swing == @wanted {
+  live wanted = coach.target.map(goal => goal[Int(rig.chosen)])
+  live is_needless = coach.is_perfect or @wanted == @swing
+  live offer: Text = if @wanted is none {
+    "Hint for {rig.chosen.label}"
+  } else if @wanted == @swing {
     "{rig.chosen.label} is set"
-  } else if @swing.rope == @wanted.rope {
+  } else if @wanted?.rope == @swing.rope {
     "Hint: {rig.chosen.label}'s pull"
   } else {
     "Hint: {rig.chosen.label}'s rope"
   }
 
   <div class="hints">
-    <button id="hint" disabled={game.is_playing or @swing == @wanted} on.click={coach.take_hint()}>
+    <button id="hint" disabled={game.is_playing or @is_needless} on.click={coach.take_hint()}>
       <Icon name={icons.lightbulb}/>{@offer}
     </button>
     <button disabled={game.is_playing} on.click={game.demonstrate()}>

@@ -1,7 +1,7 @@
 import test_tabs { css, open_tab, wait }
 import ../testing {
-  all_but_ash, another_way_to_the_top, drawn_at, is_near, play_first_song, rig_all, setting_of,
-  swings_in,
+  all_but_ash, another_way_to_the_top, drawn_at, is_helped, is_near, play_first_song, rig_all,
+  setting_of, swings_in, untouched,
 }
 
 with test_tabs
@@ -9,7 +9,7 @@ with test_tabs
 test "hints give the chosen singer's rope and then his pull, and can be undone" {
   tab = open_tab("/")
   tab.click("Benji")
-  tab.click("Hint: Benji's rope")
+  tab.click("Hint for Benji")
   expect setting_of(tab, 2) == "4.1 m 25°"
   tab.click("Hint: Benji's pull")
   expect setting_of(tab, 2) == "4.1 m 28°" and tab.is_disabled("Benji is set")
@@ -22,6 +22,7 @@ test "hints move as few singers as they can" {
   tab = open_tab("/")
   rig_all(tab, all_but_ash)
   tab.click("Benji")
+  tab.click("Hint for Benji")
   expect tab.is_disabled("Benji is set")
   tab.click("Ash")
   tab.click("Hint: Ash's rope")
@@ -36,8 +37,42 @@ test "no hint is offered for a perfect release that isn't the routine's own" {
   rig_all(tab, another_way_to_the_top)
   for name in ["Ash", "Benji", "Cruz", "Dex", "Eli"] {
     tab.click(name)
+    expect tab.is_disabled("Hint for {name}")
+  }
+
+  expect not is_helped(tab)
+  tab.click("Coach")
+  for name in ["Ash", "Benji", "Cruz", "Dex", "Eli"] {
+    tab.click(name)
     expect tab.is_disabled("{name} is set")
   }
+}
+
+// The goal has Ash at 4.6/59.
+test "sweeping the sliders learns nothing from the hint button" {
+  tab = open_tab("/?song=strings")
+  for (rope, pull) in [(30, 25), (46, 25), (46, 59), (46, 25)] {
+    tab.type("Ash's rope", "{rope}")
+    tab.type("Ash's pull", "{pull}")
+    expect tab.is_enabled("Hint for Ash") and not is_helped(tab)
+  }
+
+  tab.click("Hint for Ash")
+  expect setting_of(tab, 1) == "4.6 m 59°" and is_helped(tab) and tab.is_disabled("Ash is set")
+}
+
+test "asking for a hint that isn't needed moves nobody, but is help in every tab" {
+  (tab, other) = (open_tab("/"), open_tab("/"))
+  tab.click("Cruz")
+  tab.click("Drop them!")
+  expect tab.is_disabled("Hint for Cruz")
+  tab.click("Stop")
+  tab.click("Hint for Cruz")
+  expect swings_in(tab) == untouched and tab.is_disabled("Undo")
+  expect is_helped(tab) and tab.is_disabled("Cruz is set")
+  expect other.is_enabled("Hint: Ash's rope")
+  tab.visit("/?song=valerie")
+  expect tab.is_enabled("Hint for Ash")
 }
 
 test "taking every hint solves an encore" {

@@ -15,8 +15,8 @@ live advice: Text = if game.phase == :demonstrating {
   "This is the choreographer's own release. It isn't scored."
 } else if game.is_playing {
   "Hold tight, boys."
-} else if coach.is_on {
-  advice_for(rig.chosen, rig.release, coach.target)
+} else if coach.is_on and coach.target is some(goal) {
+  advice_for(rig.chosen, rig.release, goal)
 } else if game.rehearsal_tick > 0 {
   "Rehearsing. Tune the swings from the desk, or press a singer to go back to the start."
 } else if @filled == @marks {
