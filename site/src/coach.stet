@@ -33,6 +33,13 @@ pub fn turn_on() {
 
 pub fn turn_off() { @is_on = false }
 
+// An older page or a cleared save can drop the song's mark, and coaching is still help.
+task keep_mark {
+  run while @is_on and not saved.career.is_helped(game.song)
+
+  saved.mark_helped(game.song)
+}
+
 pub fn take_hint() {
   claim saved.mark_helped called
 

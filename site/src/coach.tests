@@ -88,6 +88,27 @@ test "a coached show isn't solo, even if the save has been spoiled meanwhile" {
   expect play_first_song(tab) == "37%" and tab.count(css(".solo")) == 0
 }
 
+test "a song that loses its mark while Coach is on gets it back, and stays lost otherwise" {
+  tab = coached("step_up")
+  from_older_page = `{"releases":{},"scores":{"step_up":81}}`
+  tab.store(:local, "five-singers.career", from_older_page)
+  expect line_in(tab) == "Ash needs a longer rope and more pull." and is_helped(tab)
+  tab.reload()
+  expect is_helped(tab) and tab.texts(css(".song .best")) == ["81%"]
+  tab.store(:local, "five-singers.career", from_older_page)
+  expect not is_helped(tab) and tab.is_enabled("Hint for Ash")
+}
+
+test "Coach leaves a spoiled save alone, and marks the song again in one that's cleared" {
+  tab = coached("step_up")
+  tab.store(:local, "five-singers.career", "spoiled")
+  expect is_helped(tab) and tab.has_text(css(".toast"), "couldn't be read")
+  expect tab.stored(:local, "five-singers.career") == "spoiled"
+  tab.store(:local, "five-singers.career", none)
+  tab.reload()
+  expect is_helped(tab)
+}
+
 // Drags Ash to where a setting starts him, and doesn't let go.
 fn pull_ash_to(tab: BrowserTab, rope: Int, pull: Int) {
   (length, angle) = (F64(rope) * 10.0, F64(pull).to_radians())
