@@ -88,6 +88,7 @@ task follow_address {
 fn open(next: Song) {
   rig.cancel()
   rig.forget_history()
+  rig.unlock_all()
   coach.turn_off()
   @song = next
   @phase = :rigging

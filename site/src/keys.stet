@@ -10,6 +10,7 @@ pub type Action =
   | back_out
   | choose(Singer)
   | nudge(rope: Int, pull: Int)
+  | lock
   | undo
   | redo
   | mute
@@ -25,6 +26,7 @@ pub live commands = [Command { id: Action.drop, label: "Drop them, or stop", key
     Command { id: Action.nudge(1, 0), label: "More rope", keys: "down" },
     Command { id: Action.nudge(0, 1), label: "More pull", keys: "left" },
     Command { id: Action.nudge(0, -1), label: "Less pull", keys: "right" },
+    Command { id: Action.lock, label: "Lock or unlock", keys: "l" },
     Command { id: Action.undo, label: "Undo", keys: "mod+z" },
     Command { id: Action.redo, label: "Redo", keys: "mod+shift+z" },
     Command { id: Action.mute, label: "Sound on or off", keys: "m" },
@@ -37,12 +39,13 @@ pub fn press(event: KeyEvent) {
   action_wanted = @listener.press(event, @commands) else return
 
   // Holding D would otherwise start and stop the show many times a second.
-  if event.repeat and action_wanted is :drop | :mute { return }
+  if event.repeat and action_wanted is :drop | :lock | :mute { return }
   match action_wanted {
     :drop => game.drop_or_stop()
     :back_out => back_out()
     :choose(singer) => rig.choose(singer)
     :nudge(rope, pull) => rig.nudge(rope, pull)
+    :lock => rig.toggle_lock(copy rig.chosen)
     :undo => rig.undo()
     :redo => rig.redo()
     :mute => speakers.toggle()

@@ -5,6 +5,7 @@ import extra/undo { History }
 import ./saved
 import ./game
 import ./rules/band { Release, Singer, Spot, formation_at }
+import ./rules/locks { Locks }
 import ./rules/reach { singer_near, swing_toward }
 import ./rules/songs { opening_release }
 import ./rules/swing { Swing }
@@ -14,6 +15,7 @@ import ./rules/swing { Swing }
 data Grip { pointer: Int, singer: Singer, offset_x: F64, offset_y: F64 }
 
 pub var chosen = Singer.ash
+pub var locks = Locks()
 
 // It has only the singers who've been moved, since another tab may be moving the rest.
 var draft: [Swing?; 5] = [none; 5]
@@ -23,7 +25,9 @@ var history = History<Release>.new()
 var last_saved: Release? = none
 
 live committed = saved.career.release(game.song)
-pub live release = with_draft(@committed)
+
+// Every change but Undo and Redo is saved from here, so this is where the locks hold.
+pub live release = @locks.allowed(@committed, with_draft(@committed))
 pub live is_dragging = @grip is not none
 live is_in_gesture = @is_dragging or @draft.any(moved => moved is not none)
 
@@ -32,6 +36,8 @@ pub live settled = if @is_in_gesture { @before_gesture } else { @committed }
 
 pub live can_undo = @history.can_undo()
 pub live can_redo = @history.can_redo()
+pub live can_start_over = @locks.allowed(@release, opening_release) != @release
+pub live can_switch_locks = not game.is_playing and not @is_in_gesture
 
 fn with_draft(take release: Release) -> Release {
   for i, moved in @draft { release[i] = moved else release[i] }
@@ -39,6 +45,12 @@ fn with_draft(take release: Release) -> Release {
 }
 
 pub fn choose(singer: Singer) { @chosen = singer }
+
+pub fn toggle_lock(singer: Singer) {
+  if @can_switch_locks { @locks.toggle(singer) }
+}
+
+pub fn unlock_all() { @locks = Locks() }
 
 pub fn adjust(singer: Singer, swing: Swing) {
   if game.is_playing { return }
@@ -82,14 +94,19 @@ pub fn undo() {
   if game.is_playing { return }
   commit()
   var earlier = copy @committed
-  if @history.undo(edit earlier) { save(earlier) }
+  if @history.undo(edit earlier) { retrace(earlier) }
 }
 
 pub fn redo() {
   if game.is_playing { return }
   commit()
   var later = copy @committed
-  if @history.redo(edit later) { save(later) }
+  if @history.redo(edit later) { retrace(later) }
+}
+
+fn retrace(swings: Release) {
+  @locks.open_for(@committed, swings)
+  save(swings)
 }
 
 pub fn forget_history() { @history.clear() }

@@ -87,6 +87,13 @@ pub fn swings_in(tab: BrowserTab) -> Text {
   List.filled_by(5, i => setting_of(tab, i + 1).replace(" m ", "/").replace("°", "")).join(" ")
 }
 
+// Whose padlocks are on, as in "Benji Eli".
+pub fn locked_in(tab: BrowserTab) -> Text {
+  ["Ash", "Benji", "Cruz", "Dex", "Eli"]
+    .filter(name => tab.count(css("[aria-label='Lock {name}'][aria-pressed=true]")) == 1)
+    .join(" ")
+}
+
 pub const untouched = "3.0/25 3.4/25 3.8/25 4.2/25 4.6/25"
 
 // These score 81% in the first song, and only Ash has to move.

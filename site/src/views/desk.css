@@ -11,6 +11,7 @@
 .desk:disabled .name { opacity: 1 }
 
 .strip {
+  position: relative;
   padding: 0.35rem 0.6rem;
   border: 2px solid transparent;
   border-radius: var(--radius);
@@ -31,6 +32,9 @@
 
 .period { margin: 0.1rem 0 0; color: var(--dim); font-size: 0.72rem; font-variant-numeric: tabular-nums }
 
+.padlock { position: absolute; inset: 0.15rem 0.2rem auto auto; width: 1.5rem; min-width: 0; height: 1.5rem; min-height: 0; padding: 0 }
+.padlock[aria-pressed="true"] { background: var(--singer); color: var(--night) }
+
 /* A narrow desk has a row of faces, over the controls of whoever is chosen. */
 @container desk (max-width: 47rem) {
   .desk { gap: 0.35rem }
@@ -42,6 +46,8 @@
   .fader button { width: 2.1rem; height: 2.1rem }
   .fader button { z-index: auto }
   .fader input { height: 1.6rem; margin: 0 }
+  .period { align-self: center; margin: 0 }
+  .padlock { position: static; justify-self: end; width: 2.1rem; height: 2.1rem }
 }
 
 @container desk (max-width: 28rem) {

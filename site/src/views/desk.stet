@@ -16,6 +16,7 @@ pub view Desk() {
 view Strip(singer: Singer) {
   live swing = rig.release[Int(singer)]
   live is_chosen = rig.chosen == singer
+  live is_locked = rig.locks.has(singer)
 
   <div
     class="strip"
@@ -40,6 +41,7 @@ view Strip(singer: Singer) {
         low={shortest_rope}
         high={longest_rope}
         setting={@swing.rope}
+        is_locked={@is_locked}
         on.move={rig.adjust(singer, @swing.nudged(rope: value - @swing.rope))}
       />
       <Fader
@@ -49,14 +51,33 @@ view Strip(singer: Singer) {
         low={0}
         high={furthest_pull}
         setting={@swing.pull}
+        is_locked={@is_locked}
         on.move={rig.adjust(singer, @swing.nudged(pull: value - @swing.pull))}
       />
       <p class="period">"Back in " <b>"{@swing.period().to_fixed(2)} s"</b></p>
+      <button
+        class="ghost icon padlock"
+        aria-label="Lock {singer.label}"
+        aria-pressed={@is_locked}
+        disabled={not rig.can_switch_locks}
+        on.click={rig.toggle_lock(singer)}
+      >
+        <Icon name={if @is_locked { icons.lock } else { icons.lock_open }}/>
+      </button>
     </div>
   </div>
 }
 
-view Fader(owner: Str, name: Str, reading: Str, low: Int, high: Int, setting: Int, on.move: Int) {
+view Fader(
+  owner: Str,
+  name: Str,
+  reading: Str,
+  low: Int,
+  high: Int,
+  setting: Int,
+  is_locked: Bool,
+  on.move: Int,
+) {
   fn step(change: Int) {
     on.move(setting + change)
     rig.commit()
@@ -64,11 +85,21 @@ view Fader(owner: Str, name: Str, reading: Str, low: Int, high: Int, setting: In
 
   <div class="fader">
     <span class="caption">{name}</span>
-    <button class="ghost icon" aria-label="Less {name} for {owner}" on.click={step(-1)}>
+    <button
+      class="ghost icon"
+      aria-label="Less {name} for {owner}"
+      disabled={is_locked}
+      on.click={step(-1)}
+    >
       <Icon name={icons.minus}/>
     </button>
     <b class="reading">{reading}</b>
-    <button class="ghost icon" aria-label="More {name} for {owner}" on.click={step(1)}>
+    <button
+      class="ghost icon"
+      aria-label="More {name} for {owner}"
+      disabled={is_locked}
+      on.click={step(1)}
+    >
       <Icon name={icons.plus}/>
     </button>
     <input
@@ -78,6 +109,7 @@ view Fader(owner: Str, name: Str, reading: Str, low: Int, high: Int, setting: In
       min={low}
       max={high}
       value={setting}
+      disabled={is_locked}
       on.input={on.move(value)}
       on.keydown={keys.keep_arrows(event)}
       on.change={rig.commit()}

@@ -61,7 +61,7 @@ pub view Tools() {
     </button>
     <button
       class="ghost small"
-      disabled={rig.release == opening_release}
+      disabled={not rig.can_start_over}
       on.click={rig.set_all(opening_release)}
     >
       "Start over"
