@@ -122,7 +122,7 @@ pub fn is_held_by(pointer: Int) -> Bool { @grip?.pointer == pointer }
 pub fn grab(pointer: Int, point: Spot) {
   if game.is_playing or (@is_dragging and not is_held_by(pointer)) { return }
   formation = formation_at(@release, game.stage_ms)
-  singer = singer_near(formation, point, @chosen) else return
+  singer = singer_near(formation, point, @chosen, @locks) else return
   @chosen = singer
 
   // A drag sets where he starts, so in a rehearsal the press only takes the band back there.

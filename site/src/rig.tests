@@ -1,5 +1,5 @@
-import test_tabs { css, open_tab }
-import ./testing { drawn_at, is_near, point_on_stage, rig_all, setting_of }
+import test_tabs { BrowserTab, css, open_tab }
+import ./testing { drawn_at, is_near, point_on_stage, rig_all, setting_of, swings_in }
 
 with test_tabs
 
@@ -57,6 +57,28 @@ test "dragging a singer by his head sets his rope and pull, as one step" {
   expect setting_of(tab, 3) == "5.0 m 37°" and tab.texts(css(".chosen .name b")) == ["Cruz"]
   tab.click("Undo")
   expect setting_of(tab, 3) == "3.8 m 25°" and tab.is_disabled("Undo")
+}
+
+fn drag_down_from(tab: BrowserTab, singer: Str) {
+  (x, y) = drawn_at(tab, singer)
+  point_on_stage(tab, x, y)
+  tab.pointer_down()
+  point_on_stage(tab, x, y + 50.0)
+  tab.pointer_up()
+}
+
+test "a press passes over a locked singer, to whoever is within reach behind him" {
+  tab = open_tab("/?song=halo")
+  rig_all(tab, [(44, 46), (24, 26), (43, 42), (21, 25), (26, 37)])
+  tab.click("Dex")
+  tab.click("Lock Dex")
+  drag_down_from(tab, "dex")
+  expect tab.texts(css(".chosen .name b")) == ["Eli"]
+  expect swings_in(tab) == "4.4/46 2.4/26 4.3/42 2.1/25 3.0/31"
+  tab.click("Undo")
+  tab.click("Lock Eli")
+  drag_down_from(tab, "dex")
+  expect swings_in(tab) == "4.4/46 2.4/26 4.3/42 2.1/25 2.6/37" and tab.is_enabled("Redo")
 }
 
 test "a right click doesn't pick a singer up" {

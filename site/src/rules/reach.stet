@@ -1,14 +1,20 @@
 // Turns a point on the stage into the singer who's there, or the setting that would put him there.
 import ./band { Formation, Singer, Spot }
+import ./locks { Locks }
 import ./swing { Swing, furthest_pull, longest_rope, shortest_rope }
 
 // How far from a singer's chest he can be picked up, in centimeters.
 const arms_length = 95.0
 
 // Where singers overlap, the one who's already chosen wins, so that he can always be dragged out.
-pub fn singer_near(formation: Formation, point: Spot, chosen: Singer) -> Singer? {
-  if formation[Int(chosen)].distance(point) <= arms_length / 2.0 { return chosen }
-  nearest = try Singer.all.min_by(singer => formation[Int(singer)].squared_distance(point))
+// A locked singer is passed over, as if he weren't there.
+pub fn singer_near(formation: Formation, point: Spot, chosen: Singer, locks: Locks) -> Singer? {
+  if not locks.has(chosen) and formation[Int(chosen)].distance(point) <= arms_length / 2.0 {
+    return chosen
+  }
+
+  unlocked = Singer.all.filter(singer => not locks.has(singer))
+  nearest = try unlocked.min_by(singer => formation[Int(singer)].squared_distance(point))
   if formation[Int(nearest)].distance(point) <= arms_length { nearest } else { none }
 }
 

@@ -18,7 +18,28 @@ test "a swing stops at its limits" {
 test "the nearest singer is picked up, unless the chosen one is under the pointer too" {
   // Ash is at (-240, 350), and Benji is at (-263, 352).
   formation = formation_at(release_of([(35, 0), (38, 22), (20, 0), (20, 0), (20, 0)]), 0)
-  expect singer_near(formation, Spot { x: -260, y: 350 }, :eli) == :benji
-  expect singer_near(formation, Spot { x: -260, y: 350 }, :ash) == :ash
-  expect singer_near(formation, Spot { x: -260, y: 500 }, :ash) is none
+  expect singer_near(formation, Spot { x: -260, y: 350 }, :eli, Locks()) == :benji
+  expect singer_near(formation, Spot { x: -260, y: 350 }, :ash, Locks()) == :ash
+  expect singer_near(formation, Spot { x: -260, y: 500 }, :ash, Locks()) is none
+}
+
+test "a locked singer is passed over, just as if he were far away" {
+  formation = formation_at(release_of([(35, 0), (38, 22), (36, 35), (36, 48), (55, 60)]), 0)
+  for who_is_locked in 0..32 {
+    var locks = Locks(), without_them = copy formation
+    for i, singer in Singer.all {
+      if (who_is_locked >> i) % 2 == 1 {
+        locks.toggle(singer)
+        without_them[i] = Spot { x: 9000, y: 9000 }
+      }
+    }
+
+    for chosen in Singer.all {
+      for x in -360..=-40 by 20 {
+        point = Spot { x: i16(x), y: 310 }
+        expect singer_near(formation, point, chosen, locks)
+          == singer_near(without_them, point, chosen, Locks())
+      }
+    }
+  }
 }

@@ -9,6 +9,7 @@
 svg { display: block; width: 100%; touch-action: none }
 svg:not(.locked, .holding) :global(.rider) { cursor: grab }
 .holding { cursor: grabbing }
+.passed-over { pointer-events: none }
 
 .count-in {
   position: absolute;

@@ -66,7 +66,7 @@ view Band() {
   <g class="band" class.rigging={not game.is_playing and game.rehearsal_tick == 0}>
     for singer in @back_to_front {
       swing = game.release_on_stage[Int(singer)]
-      <g class.waiting={singer != rig.chosen}>
+      <g class.waiting={singer != rig.chosen} class.passed-over={rig.locks.has(singer)}>
         if game.is_playing {
           <Trail singer={singer} swing={swing} ms={game.stage_ms}/>
         }
