@@ -20,6 +20,9 @@ pub var locks = Locks()
 // It has only the singers who've been moved, since another tab may be moving the rest.
 var draft: [Swing?; 5] = [none; 5]
 var grip: Grip? = none
+
+// A slide has no draft before the slider moves, or when it's back where it began.
+var is_holding_slider = false
 var before_gesture = opening_release
 var history = History<Release>.new()
 var last_saved: Release? = none
@@ -37,7 +40,7 @@ pub live settled = if @is_in_gesture { @before_gesture } else { @committed }
 pub live can_undo = @history.can_undo()
 pub live can_redo = @history.can_redo()
 pub live can_start_over = @locks.allowed(@release, opening_release) != @release
-pub live can_switch_locks = not game.is_playing and not @is_in_gesture
+pub live can_switch_locks = not game.is_playing and not @is_in_gesture and not @is_holding_slider
 
 fn with_draft(take release: Release) -> Release {
   for i, moved in @draft { release[i] = moved else release[i] }
@@ -77,6 +80,13 @@ fn save(release: Release) {
 pub fn cancel() {
   @draft = [none; 5]
   @grip = none
+  @is_holding_slider = false
+}
+
+// A disabled slider hears a press too, but may never hear it end.
+pub fn hold_slider(singer: Singer) {
+  if game.is_playing or @locks.has(singer) { return }
+  @is_holding_slider = true
 }
 
 pub fn nudge(rope: Int, pull: Int) {

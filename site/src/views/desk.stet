@@ -35,23 +35,21 @@ view Strip(singer: Singer) {
     </button>
     <div class="faders">
       <Fader
-        owner={singer.label}
+        owner={singer}
         name="rope"
         reading="{@swing.meters().to_fixed(1)} m"
         low={shortest_rope}
         high={longest_rope}
         setting={@swing.rope}
-        is_locked={@is_locked}
         on.move={rig.adjust(singer, @swing.nudged(rope: value - @swing.rope))}
       />
       <Fader
-        owner={singer.label}
+        owner={singer}
         name="pull"
         reading="{@swing.pull}°"
         low={0}
         high={furthest_pull}
         setting={@swing.pull}
-        is_locked={@is_locked}
         on.move={rig.adjust(singer, @swing.nudged(pull: value - @swing.pull))}
       />
       <p class="period">"Back in " <b>"{@swing.period().to_fixed(2)} s"</b></p>
@@ -69,15 +67,16 @@ view Strip(singer: Singer) {
 }
 
 view Fader(
-  owner: Str,
+  owner: Singer,
   name: Str,
   reading: Str,
   low: Int,
   high: Int,
   setting: Int,
-  is_locked: Bool,
   on.move: Int,
 ) {
+  live is_locked = rig.locks.has(owner)
+
   fn step(change: Int) {
     on.move(setting + change)
     rig.commit()
@@ -87,8 +86,8 @@ view Fader(
     <span class="caption">{name}</span>
     <button
       class="ghost icon"
-      aria-label="Less {name} for {owner}"
-      disabled={is_locked}
+      aria-label="Less {name} for {owner.label}"
+      disabled={@is_locked}
       on.click={step(-1)}
     >
       <Icon name={icons.minus}/>
@@ -96,20 +95,23 @@ view Fader(
     <b class="reading">{reading}</b>
     <button
       class="ghost icon"
-      aria-label="More {name} for {owner}"
-      disabled={is_locked}
+      aria-label="More {name} for {owner.label}"
+      disabled={@is_locked}
       on.click={step(1)}
     >
       <Icon name={icons.plus}/>
     </button>
     <input
       type="range"
-      aria-label="{owner}'s {name}"
+      aria-label="{owner.label}'s {name}"
       aria-valuetext={reading}
       min={low}
       max={high}
       value={setting}
-      disabled={is_locked}
+      disabled={@is_locked}
+      on.pointerdown={if event.button == 0 { rig.hold_slider(owner) }}
+      on.pointerup={rig.commit()}
+      on.pointercancel={rig.commit()}
       on.input={on.move(value)}
       on.keydown={keys.keep_arrows(event)}
       on.change={rig.commit()}

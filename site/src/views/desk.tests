@@ -1,5 +1,7 @@
-import test_tabs { BrowserTab, css, open_tab, wait }
-import ../testing { all_but_ash, is_helped, locked_in, rig_all, setting_of, swings_in, untouched }
+import test_tabs { BrowserTab, css, open_blank_tab, open_tab, wait }
+import ../testing {
+  all_but_ash, is_helped, locked_in, point_on_stage, rig_all, setting_of, swings_in, untouched,
+}
 
 with test_tabs
 
@@ -87,4 +89,88 @@ test "locks belong to their tab, and go with a reload or a change of song" {
   first.click("Lock Eli")
   first.back()
   expect first.address() == "/?song=step_up" and locked_in(first) == ""
+}
+
+fn refuses_to_switch(tab: BrowserTab) -> Bool {
+  before = locked_in(tab)
+  tab.press("l")
+  locked_in(tab) == before and tab.count(css(".padlock:disabled")) == 5
+}
+
+test "no padlock can be switched during a drag" {
+  tab = open_tab("/")
+  tab.click("Lock Ash")
+  point_on_stage(tab, -161.0, 344.0)
+  tab.pointer_down()
+  expect refuses_to_switch(tab)
+  point_on_stage(tab, -300.0, 400.0)
+  tab.press("1")
+  expect refuses_to_switch(tab)
+  tab.pointer_up()
+  tab.click("Lock Cruz")
+  expect locked_in(tab) == "Ash Cruz" and setting_of(tab, 3) == "5.0 m 37°"
+}
+
+// It aims from the corner of the page, since a disabled slider can't be a target.
+fn slide_ash_to(tab: BrowserTab, pull: Int, below: F64 = 0.0) {
+  (slider, page) = (tab.bounding_box("Ash's pull"), tab.bounding_box(css(".hall")))
+  x = slider.x + 8.0 + (slider.width - 16.0) * F64(pull) / 60.0
+  tab.point_at(css(".hall"), x - page.x, slider.y + slider.height / 2.0 + below - page.y)
+}
+
+test "no padlock can be switched while a slider is held, even where it started" {
+  tab = open_tab("/")
+  slide_ash_to(tab, 25)
+  tab.pointer_down()
+  for pull in [25, 60, 25] {
+    slide_ash_to(tab, pull)
+    expect setting_of(tab, 1) == "3.0 m {pull}°" and refuses_to_switch(tab)
+  }
+
+  // It's let go well below the slider, and sends no change.
+  slide_ash_to(tab, 25, below: 25.0)
+  tab.pointer_up()
+  tab.press("l")
+  expect locked_in(tab) == "Ash" and tab.is_disabled("Undo")
+}
+
+test "a press on a disabled slider, or a show in mid-slide, doesn't jam the padlocks" {
+  tab = open_tab("/")
+  tab.click("Lock Ash")
+  slide_ash_to(tab, 60)
+  tab.pointer_down()
+  point_on_stage(tab, 700.0, 0.0)
+  tab.pointer_up()
+  tab.click("Lock Ash")
+  slide_ash_to(tab, 60)
+  tab.pointer_down()
+  tab.press("d")
+  tab.pointer_up()
+  slide_ash_to(tab, 0)
+  tab.pointer_down()
+  point_on_stage(tab, 700.0, 0.0)
+  tab.pointer_up()
+  tab.press("d")
+  tab.click("Lock Ash")
+  expect locked_in(tab) == "Ash" and setting_of(tab, 1) == "3.0 m 60°"
+}
+
+test "a finger's slide holds the padlocks until it ends or is interrupted, and is one step" {
+  tab = open_blank_tab()
+  tab.add_touch_screen()
+  tab.visit("/")
+  slider = tab.bounding_box("Ash's pull")
+  (start, middle) = (8.0 + (slider.width - 16.0) * 25.0 / 60.0, slider.height / 2.0)
+  tab.finger_down("Ash's pull", start, middle)
+  expect refuses_to_switch(tab)
+  tab.cancel_touch()
+  expect tab.is_enabled("Lock Ash")
+  tab.finger_down("Ash's pull", start, middle)
+  for x in [start + 40.0, slider.width - 1.0] { tab.finger_move("Ash's pull", x, middle) }
+  expect setting_of(tab, 1) == "3.0 m 60°" and refuses_to_switch(tab)
+  tab.finger_up()
+  tab.tap("Lock Ash")
+  expect locked_in(tab) == "Ash"
+  tab.tap("Undo")
+  expect swings_in(tab) == untouched and tab.is_disabled("Undo")
 }
