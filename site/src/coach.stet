@@ -44,7 +44,8 @@ pub fn take_hint() {
   claim saved.mark_helped called
 
   saved.mark_helped(game.song)
-  singer = copy rig.chosen
-  rig.adjust(singer, hinted(rig.release[Int(singer)], @goal[Int(singer)]))
-  rig.commit()
+  at = Int(rig.chosen)
+  var swings = copy rig.release
+  swings[at] = hinted(swings[at], @goal[at])
+  rig.unlock_and_set_all(swings)
 }

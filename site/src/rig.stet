@@ -100,6 +100,13 @@ pub fn set_all(swings: Release) {
   commit()
 }
 
+// A hint or the best take is no use in part, so it unlocks anyone it moves.
+pub fn unlock_and_set_all(swings: Release) {
+  if game.is_playing { return }
+  @locks.open_for(@committed, swings)
+  set_all(swings)
+}
+
 pub fn undo() {
   if game.is_playing { return }
   commit()

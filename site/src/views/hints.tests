@@ -1,7 +1,7 @@
 import test_tabs { css, open_tab, wait }
 import ../testing {
-  all_but_ash, another_way_to_the_top, drawn_at, is_helped, is_near, play_first_song, rig_all,
-  setting_of, swings_in, untouched,
+  all_but_ash, another_way_to_the_top, drawn_at, is_helped, is_near, locked_in, play_first_song,
+  rig_all, setting_of, swings_in, untouched,
 }
 
 with test_tabs
@@ -73,6 +73,17 @@ test "asking for a hint that isn't needed moves nobody, but is help in every tab
   expect other.is_enabled("Hint: Ash's rope")
   tab.visit("/?song=valerie")
   expect tab.is_enabled("Hint for Ash")
+}
+
+test "a hint unlocks a singer only if it moves him, so hints still end at 100%" {
+  tab = open_tab("/")
+  rig_all(tab, all_but_ash)
+  for button in ["Lock Ash", "Lock Benji", "Benji", "Hint for Benji"] { tab.click(button) }
+  expect is_helped(tab) and locked_in(tab) == "Ash Benji"
+  for button in ["Ash", "Hint: Ash's rope"] { tab.click(button) }
+  expect setting_of(tab, 1) == "4.8 m 25°" and locked_in(tab) == "Benji"
+  for button in ["Lock Ash", "Hint: Ash's pull"] { tab.click(button) }
+  expect locked_in(tab) == "Benji" and play_first_song(tab) == "100%"
 }
 
 test "taking every hint solves an encore" {

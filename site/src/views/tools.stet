@@ -69,7 +69,7 @@ pub view Tools() {
     <button
       class="ghost small"
       disabled={@best_take is none or @best_take == rig.release}
-      on.click={if @best_take is some(swings) { rig.set_all(swings) }}
+      on.click={if @best_take is some(swings) { rig.unlock_and_set_all(swings) }}
     >
       "Best take"
     </button>

@@ -1,5 +1,5 @@
 import test_tabs { open_tab, wait }
-import ../testing { all_but_ash, is_helped, play_first_song, rig_all, swings_in }
+import ../testing { all_but_ash, is_helped, locked_in, play_first_song, rig_all, swings_in }
 
 with test_tabs
 
@@ -45,4 +45,13 @@ test "a take is the swings that were dropped, though another tab has changed the
   wait(6s)
   second.click("Best take")
   expect swings_in(second) == best
+}
+
+test "Best take comes back whole, and unlocks just those whom it moves" {
+  tab = open_tab("/")
+  rig_all(tab, all_but_ash)
+  expect play_first_song(tab) == "81%"
+  for button in ["Start over", "Lock Ash", "Lock Benji", "Best take"] { tab.click(button) }
+  expect swings_in(tab) == best and locked_in(tab) == "Ash"
+  expect play_first_song(tab) == "81%" and not is_helped(tab)
 }
