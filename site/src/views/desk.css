@@ -33,14 +33,17 @@
 .period { margin: 0.1rem 0 0; color: var(--dim); font-size: 0.72rem; font-variant-numeric: tabular-nums }
 
 .padlock { position: absolute; inset: 0.15rem 0.2rem auto auto; width: 1.5rem; min-width: 0; height: 1.5rem; min-height: 0; padding: 0 }
-.padlock[aria-pressed="true"] { background: var(--singer); color: var(--night) }
+.padlock[aria-pressed="true"], .locked { background: var(--singer); color: var(--night) }
+.locked { display: none }
 
 /* A narrow desk has a row of faces, over the controls of whoever is chosen. */
 @container desk (max-width: 47rem) {
   .desk { gap: 0.35rem }
   .strip { display: contents }
-  .name { grid-row: 1; justify-content: center; gap: 0.1rem; padding: 0.3rem 0; border: 2px solid transparent; border-radius: var(--radius); background: var(--panel) }
+  .name { position: relative; grid-row: 1; justify-content: center; gap: 0.1rem; padding: 0.3rem 0; border: 2px solid transparent; border-radius: var(--radius); background: var(--panel) }
   .chosen .name { border-color: var(--singer) }
+  .locked { display: grid; place-items: center; position: absolute; inset: -0.3rem -0.25rem auto auto; width: 1.25rem; height: 1.25rem; border-radius: 50% }
+  .locked :global(svg) { width: 0.8rem; height: 0.8rem }
   .name small, .faders { display: none }
   .chosen .faders { display: grid; grid-area: 2 / 1 / 3 / -1; grid-template-columns: 1fr 1fr; gap: 0 1rem; padding: 0.3rem 0.6rem; border-radius: var(--radius); background: var(--panel) }
   .fader button { width: 2.1rem; height: 2.1rem }

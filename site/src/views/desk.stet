@@ -27,11 +27,13 @@ view Strip(singer: Singer) {
     <button
       class="plain name"
       aria-label={singer.label}
+      aria-description={if @is_locked { "Locked" } else { none }}
       aria-pressed={@is_chosen}
       on.click={rig.choose(singer)}
     >
       <Portrait singer={singer}/>
       <span><b>{singer.label}</b><small>{singer.billing}</small></span>
+      if @is_locked { <span class="locked"><Icon name={icons.lock}/></span> }
     </button>
     <div class="faders">
       <Fader

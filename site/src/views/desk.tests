@@ -174,3 +174,22 @@ test "a finger's slide holds the padlocks until it ends or is interrupted, and i
   tab.tap("Undo")
   expect swings_in(tab) == untouched and tab.is_disabled("Undo")
 }
+
+test "on a phone, the faces show who's locked, and the padlock is in view with the stage" {
+  tab = open_tab("/")
+  tab.resize(390, 800)
+  for button in ["Cruz", "Lock Cruz", "Ash"] { tab.tap(button) }
+  expect tab.is_visible(css("[aria-label=Cruz] .locked")) and tab.count(css(".locked")) == 1
+  expect tab.attribute("Cruz", "aria-description") == "Locked"
+  expect tab.attribute("Ash", "aria-description") is none
+  for target in [css("#stage"), "Lock Ash", "Ash's rope", "Ash's pull"] {
+    box = tab.bounding_box(target)
+    expect tab.is_visible(target) and box.y >= 0.0 and box.y + box.height <= 800.0
+  }
+
+  for button in ["Eli", "Lock Eli"] { tab.tap(button) }
+  for width in [390, 320] {
+    tab.resize(width, 800)
+    expect not tab.overflows_horizontally(css("html"))
+  }
+}
