@@ -193,3 +193,11 @@ test "on a phone, the faces show who's locked, and the padlock is in view with t
     expect not tab.overflows_horizontally(css("html"))
   }
 }
+
+test "How to play explains locks, and lists their key" {
+  tab = open_tab("/")
+  tab.click("How to play")
+  for words in ["lock him with his padlock", "unlock anyone they move", "Lock or unlock"] {
+    expect tab.has_text(css(".help"), words)
+  }
+}

@@ -44,6 +44,13 @@ view Help(on.close) {
           "Set his rope first, so that his dotted arc runs through a ring of each number. Then tune his pull. A longer rope swings more slowly, and a wide swing takes slightly longer than a narrow one."
         </p>
         <p>"Press a pose's card, or slide along the waves, to rehearse that moment."</p>
+        <h3>"Locks"</h3>
+        <p>
+          "Once a singer is right, lock him with his padlock, or with L. Then his sliders and the arrow keys don't move him, a press on the stage passes over him, and Start over resets only the others. Choose him by his face or his number to see his dots."
+        </p>
+        <p>
+          "Undo, Redo, a hint and Best take unlock anyone they move. Locking isn't help, or a step for Undo. Locks belong to this tab, and go with a reload or a change of song."
+        </p>
         <h3>"Getting help"</h3>
         <p>
           "Help aims at the nearest swings that score 100%, moving as few singers as it can, and then by as few steps. Coach picks out the chosen singer's rings, and the line under the waves says which way he must go. “Slightly” means one to three steps of 0.1 m or 1°. Coach is off after a reload or a change of song."
