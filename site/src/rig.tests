@@ -1,5 +1,9 @@
+import random
 import test_tabs { BrowserTab, css, open_tab }
-import ./testing { drawn_at, is_near, point_on_stage, rig_all, setting_of, swings_in }
+import ./testing {
+  all_but_ash, drawn_at, is_near, locked_in, play_first_song, point_on_stage, rig_all, setting_of,
+  swings_in,
+}
 
 with test_tabs
 
@@ -160,4 +164,56 @@ test "nothing can be changed while the band is in the air" {
   tab.pointer_up()
   tab.click("Stop")
   expect setting_of(tab, 3) == "3.8 m 25°"
+}
+
+type Move = lock | nudge | drag | start_over | undo | redo | hint | best_take | other_tab
+
+table button_for(move: Move) -> Str {
+  :start_over => "Start over"
+  :undo       => "Undo"
+  :redo       => "Redo"
+  _           => "Best take"
+}
+
+test "whatever is done in a tab, a singer is either unlocked there or stays where he was" {
+  set_time_limit(120s)
+  var rng = random.new(1)
+  (tab, other) = (open_tab("/"), open_tab("/"))
+  rig_all(tab, all_but_ash)
+  _ = play_first_song(tab)
+  var unlockers = Set<Move>()
+  for _ in 0..160 {
+    (swings_before, locked_before) = (swings_in(tab).words().list(), locked_in(tab))
+    singer = Singer.all[rng.below(5)]
+    move = if rng.chance(0.3) { Move.lock } else { Move.all[rng.below(Move.all.size)] }
+    tab.press("{Int(singer) + 1}")
+    match move {
+      :lock => tab.press("l")
+      :nudge => tab.press(["up", "down", "left", "right"][rng.below(4)])
+      :drag => drag_down_from(tab, singer.name)
+      :other_tab => other.click("More pull for {singer.label}")
+      else => {
+        button: Text = if move == :hint { css("#hint") } else { button_for(move) }
+        if tab.is_enabled(button) { tab.click(button) }
+      }
+    }
+
+    (swings, locked) = (swings_in(tab).words().list(), locked_in(tab))
+    for i, each in Singer.all {
+      (was_locked, has_moved) = (locked_before.contains(each.label), swings[i] != swings_before[i])
+      should_be_locked = match move {
+        :lock => was_locked != (each == singer)
+        :undo | :redo | :hint | :best_take => was_locked and not has_moved
+        else => was_locked
+      }
+
+      expect locked.contains(each.label) == should_be_locked
+      if move == :lock or (should_be_locked and move != :other_tab) { expect not has_moved }
+      if was_locked and not should_be_locked { unlockers.add(move) }
+    }
+
+    expect swings_in(other) == swings_in(tab) and locked_in(other) == ""
+  }
+
+  expect [Move.undo, :hint, :best_take].all(move => unlockers.has(move))
 }
