@@ -6,6 +6,7 @@ import ./keys
 import ./rig
 import ./rules/career { Career }
 import ./rules/goal { hinted }
+import ./rules/locks { Locks }
 import ./rules/show { Show }
 import ./saved
 import ./speakers
@@ -46,6 +47,18 @@ claim never uses hinted except [coach.take_hint]
 claim before game.begin(phase, release) {
   if phase == :performing { release == rig.release }
 }
+
+// Swings are saved only under this tab's locks, and so never move a singer who's locked here.
+claim before saved.set_release(_, _, locks) { locks == rig.locks }
+claim never uses Career.set_release except [saved.set_release]
+
+// Only Undo, Redo, a hint and Best take get past a lock, which they do by opening it.
+claim never uses Locks.open_for except [
+  rig.undo,
+  rig.redo,
+  coach.take_hint,
+  tools.restore_best_take,
+]
 
 claim never uses Career.record except [saved.record]
 

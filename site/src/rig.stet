@@ -29,7 +29,7 @@ var last_saved: Release? = none
 
 live committed = saved.career.release(game.song)
 
-// Every change but Undo and Redo is saved from here, so this is where the locks hold.
+// A draft for a locked singer has no effect, whichever control it came from.
 pub live release = @locks.allowed(@committed, with_draft(@committed))
 pub live is_dragging = @grip is not none
 live is_in_gesture = @is_dragging or @draft.any(moved => moved is not none)
@@ -50,6 +50,10 @@ fn with_draft(take release: Release) -> Release {
 pub fn choose(singer: Singer) { @chosen = singer }
 
 pub fn toggle_lock(singer: Singer) {
+  claim never uses Storage.set
+  claim if old (game.is_playing or @is_dragging or @is_holding_slider) { @locks == old @locks }
+  claim @draft == old @draft
+
   if @can_switch_locks { @locks.toggle(singer) }
 }
 
@@ -74,7 +78,7 @@ pub fn commit() {
 
 fn save(release: Release) {
   @last_saved = release
-  saved.set_release(game.song, release)
+  saved.set_release(game.song, release, copy @locks)
 }
 
 pub fn cancel() {

@@ -4,6 +4,7 @@ import widgets/toasts
 import ./rig
 import ./rules/band { Release }
 import ./rules/career { Career }
+import ./rules/locks { Locks }
 import ./rules/picture { Percent }
 import ./rules/songs { Song }
 
@@ -21,8 +22,9 @@ task warn_of_loss {
   )
 }
 
-pub fn set_release(song: Song, release: Release) {
-  @slot.change(it => it.set_release(song, release))
+// A locked singer keeps his newest saved swing, even one that this tab hasn't yet heard of.
+pub fn set_release(song: Song, release: Release, locks: Locks) {
+  @slot.change(it => it.set_release(song, release, locks))
 }
 
 pub fn record(song: Song, score: Percent, release: Release, is_solo: Bool) {

@@ -1,7 +1,8 @@
 // What's remembered between visits: each song's swings, scores and best take, and whether the
 // player has had help with it.
 import json { Json }
-import ./band { Release }
+import ./band { Release, Singer }
+import ./locks { Locks }
 import ./picture { Percent }
 import ./songs { Song, Track, opening_release }
 
@@ -56,15 +57,23 @@ pub fn Career.new() -> Career {
 
 pub fn Career.release(self, song: Song) -> Release { @releases.get(song.id()) else opening_release }
 
-pub fn Career.set_release(edit self, song: Song, release: Release) {
-  claim @release(song) == release
+pub fn Career.set_release(edit self, song: Song, release: Release, locks: Locks) {
+  claim every singer: Singer {
+    @release(song)[Int(singer)]
+      == if locks.has(singer) {
+        (old self).release(song)[Int(singer)]
+      } else {
+        release[Int(singer)]
+      }
+  }
+
   claim every other: Song {
     other == song or @release(other) == (old self).release(other)
   }
 
   claim identical(self, Career { ..old self, releases: @releases })
 
-  @releases[song.id()] = release
+  @releases[song.id()] = locks.allowed(@release(song), release)
 }
 
 pub fn Career.best(self, song: Song) -> Percent? { @scores.get(song.id()) }

@@ -9,6 +9,8 @@ const arms_length = 95.0
 // Where singers overlap, the one who's already chosen wins, so that he can always be dragged out.
 // A locked singer is passed over, as if he weren't there.
 pub fn singer_near(formation: Formation, point: Spot, chosen: Singer, locks: Locks) -> Singer? {
+  claim if result is some(singer) { not locks.has(singer) }
+
   if not locks.has(chosen) and formation[Int(chosen)].distance(point) <= arms_length / 2.0 {
     return chosen
   }

@@ -27,6 +27,10 @@ live advice: Text = if game.phase == :demonstrating {
   "{@filled} of {@marks} marks filled. Any singer can take any ring."
 }
 
+pub fn restore_best_take() {
+  if saved.career.best_take(game.song) is some(swings) { rig.unlock_and_set_all(swings) }
+}
+
 pub view Tools() {
   live best_take = saved.career.best_take(game.song)
 
@@ -69,7 +73,7 @@ pub view Tools() {
     <button
       class="ghost small"
       disabled={@best_take is none or @best_take == rig.release}
-      on.click={if @best_take is some(swings) { rig.unlock_and_set_all(swings) }}
+      on.click={restore_best_take()}
     >
       "Best take"
     </button>
