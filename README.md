@@ -16,6 +16,12 @@ After a change in site/src/rules, also check every encore, which takes a few min
 
     stet build slow/encores.stet -o tmp/encores && tmp/encores
 
+## A question for the owner
+
+Should a hint and Best take get past a lock? The ticket on locks doesn't say. Here they unlock anyone
+they move, as Undo does, so that hints still end at 100% and a take still earns its score. The other
+way is to refuse them until he's unlocked by hand.
+
 ## How to play
 
 1. **Drag a singer,** or use his sliders or the arrow keys. A rope is 2.0 to 5.5 m long, and can be
@@ -40,7 +46,8 @@ If the save can't be read, the page says so and starts afresh. The browser keeps
 
 Each singer has a padlock on the desk, and L switches the chosen singer's. On a phone, the row of
 faces shows who's locked. A locked singer's sliders and arrow keys don't move him, a press on the
-stage passes over him, and Start over resets only the others. He can still be chosen, to see his dots.
+stage passes over him, and Start over resets only the others. He can still be chosen, to see his
+dots.
 
 - Locking isn't a step for Undo. Undo and Redo unlock anyone they move, and so do a hint and Best
   take. The goal takes no notice of locks, so Coach may ask for a change to a locked singer.
@@ -116,6 +123,9 @@ These must always hold:
 - **A solo score never exceeds the best,** and only a solo show changes it. No method of a career
   lowers either score, or takes away a song's mark. Recording a score, marking a song and setting
   its swings each leave the other songs alone (career.stet).
+- **Saving the swings never moves a locked singer,** and sets the others as asked. Switching a
+  padlock changes no other, and a press on the stage never picks a locked singer. Opening the locks
+  for a change unlocks just those whom it moves (career.stet, locks.stet, reach.stet).
 - Every song has an id of its own, which leads back to it from a link (songs.stet).
 - The page asks to save a score only for the show on stage, once that has ended, under the song
   that's open, with the swings that were dropped, and never during a demonstration. Drop them!
@@ -123,6 +133,9 @@ These must always hold:
   is off. Coach, a hint and Show me each ask to mark the open song. Only saving a score, a mark, the
   swings or the sound's switch writes to the browser's storage (app.stet, game.stet, coach.stet).
   These rest on Stet's experimental model of a page.
+- The page asks to save swings only under this tab's locks, and only Undo, Redo, a hint and Best take
+  open locks for a change. Switching a padlock saves nothing, and does nothing during a show or a
+  drag (app.stet, rig.stet). These rest on that model too.
 
 ### Where the proofs stop
 
@@ -147,6 +160,10 @@ few milliseconds of each other, the browser may lose one of the changes.
 - The page gives the goal's search the right swings, and holds the goal still during a gesture. The
   coach's words and rings, the hint and Best take are read back from the page. The goal is also
   compared with a plain search, and slow/encores.stet solves every encore by hints.
+- The hint button says nothing of the goal until the song is helped, and Coach keeps its song marked.
+- A locked singer stays still on the stage and the desk, his controls are disabled, and a press picks
+  whoever it would without him. A slide holds the padlocks still, and a reload or a change of song
+  opens them. One test takes 160 random steps with locks, beside a second tab.
 - The sliders reach both ends of the ropes' and pulls' ranges, so any release can be set.
 - Dragging, an interrupted touch, the keys, Undo, saving, a spoiled save, a hidden tab, several tabs
   at once, links and the phone's layout.
