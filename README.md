@@ -51,8 +51,8 @@ dots.
 
 - Locking isn't a step for Undo. Undo and Redo unlock anyone they move, and so do a hint and Best
   take. The goal takes no notice of locks, so Coach may ask for a change to a locked singer.
-- A padlock can't be switched during a show, a drag or a slide. A slide lasts for as long as the
-  slider is held, even where it started.
+- A padlock can't be switched during a show, a drag or a slide. Holding a slider counts as a slide,
+  even where it started.
 - Locks belong to their tab, so another tab can still move him. They aren't saved, and go with a
   reload or a change of song.
 
