@@ -97,56 +97,63 @@ These must always hold:
 
 ### Proved, for every input
 
-- **Exactly one picture is taken on each marked beat,** and none on any other, however the frames
-  fall. It's of the band at that beat's own moment, and is compared with that beat's pose. The show
-  ends a bar after the last one (show.stet). The pictures that the chalk marks are drawn from are
-  those same ones (forecast.stet).
+These are proved of the game's rules, in site/src/rules.
+
+- **Exactly one picture is taken on each marked beat,** and none on any other, however slowly the
+  screen draws. It's of the band at that beat's own moment, and is compared with that beat's pose.
+  The show ends a bar after the last one. The dots and lit rings come from those same pictures
+  (show.stet, forecast.stet).
 - **Each place in a pose is matched to a different singer, and no other such matching scores
   higher** (casting.stet, picture.stet).
-- **Every routine is generated from a release that achieves it.** It keeps the release, tempo, beats
-  and shapes that it was made from, and playing that release to the end scores 100% (routine.stet,
-  show.stet).
-- A singer within 25 cm of the place that he's matched to has landed, and earns its full points.
-  Being on some other mark doesn't count. The points are halved between 74 and 75 cm, and being
-  nearer never earns fewer (band.stet, picture.stet).
+- **Every routine is generated from a release that achieves it:** playing that release to the end
+  scores 100% (routine.stet, show.stet).
+- A singer earns full points within 25 cm of the place that he's matched to. Being on some other
+  mark doesn't count. He earns half at about 75 cm, and being nearer never earns fewer
+  (picture.stet).
 - A picture scores 100% just when all five places can be given different singers who are on their
   marks, and a show does just when all its pictures do (picture.stet, show.stet).
 - A show's score is the average of its pictures, rounded down. It's silver from 65%, gold from 85%
   and platinum at 100% (show.stet, career.stet).
-- **The goal scores 100%, and no release that does is nearer,** ties included. Swings are their own
-  goal just when they score 100% (solutions.stet, goal.stet).
-- **Every hint brings the goal nearer,** whichever singer takes it, though the goal may then move.
-  So hints can't go round in circles, and they stop only at 100% (goal.stet).
-- **The same swings always earn the same score** in a routine (show.stet). Recording a score keeps
-  the better of it and that song's best, and its swings become the take just when it equals or beats
-  that best (career.stet).
-- **A solo score never exceeds the best,** and only a solo show changes it. No method of a career
-  lowers either score, or takes away a song's mark. Recording a score, marking a song and setting
-  its swings each leave the other songs alone (career.stet).
-- **Saving the swings never moves a locked singer,** and sets the others as asked. Switching a
-  padlock changes no other, and a press on the stage never picks a locked singer. Opening the locks
-  for a change unlocks just those whom it moves (career.stet, locks.stet, reach.stet).
-- Every song has an id of its own, which leads back to it from a link (songs.stet).
+- **The goal scores 100%, and no release that does is nearer,** ties included. It asks for no change
+  just when the swings already score 100% (solutions.stet, goal.stet).
+- **A hint for any singer who needs one brings the goal nearer,** though the goal may then move. So
+  hints can't go round in circles, and they run out only at 100% (goal.stet).
+- **The same swings always earn the same score** in a song. A new score replaces the best, and its
+  swings become the best take, just when it equals or beats that best (show.stet, career.stet).
+- **A solo score never exceeds the best,** and only a solo show changes it. Recording a score,
+  marking a song as helped and setting its swings never lower a score, remove a mark or touch
+  another song (career.stet).
+- **A change of the swings leaves out whoever is locked,** and sets the others as asked. A press on
+  the stage never picks a locked singer. Switching a padlock changes no other. Unlocking for Undo,
+  Redo, a hint or Best take frees just those who are moved (career.stet, locks.stet, reach.stet).
+- Every song has a name of its own for links and saves, which leads back to it (songs.stet).
+
+These are proved of the page, and rest on Stet's experimental model of one (app.stet, game.stet,
+coach.stet, rig.stet).
+
+- Drop them! plays the player's own swings. The show starts as solo just if the song isn't marked as
+  helped and Coach is off.
 - The page asks to save a score only for the show on stage, once that has ended, under the song
-  that's open, with the swings that were dropped, and never during a demonstration. Drop them!
-  starts a show from the player's own swings, which is solo just if the song is unmarked and Coach
-  is off. Coach, a hint and Show me each ask to mark the open song. Only saving a score, a mark, the
-  swings or the sound's switch writes to the browser's storage (app.stet, game.stet, coach.stet).
-  These rest on Stet's experimental model of a page.
-- The page asks to save swings only under this tab's locks, and only Undo, Redo, a hint and Best take
-  open locks for a change. Switching a padlock saves nothing, and does nothing during a show or a
-  drag (app.stet, rig.stet). These rest on that model too.
+  that's open, and with the swings that were dropped. It never does for Show me.
+- Coach, a hint and Show me each ask to mark the open song as helped.
+- Whenever the page asks to save swings, it passes on this tab's locks. Switching a padlock saves
+  nothing, and does nothing during a show, a drag, or while a slider is held.
+- The page saves nothing but scores, marks, swings and the sound's switch.
 
 ### Where the proofs stop
 
-They take where a swing puts its singer as the code works it out, and they say nothing about what's
-drawn or what the browser stores. That a routine has at least one marked beat, and that its beats
-are in order, is a condition of making one, which is checked at run time.
-
-That a finished show is scored at all, and that a save writes what it was asked to and keeps the
-rest, are only tested. So are how the points fall on either side of 75 cm, that a mark reaches the
-other tabs, and that a show stays solo or not from its drop to its end. If two tabs save within a
-few milliseconds of each other, the browser may lose one of the changes.
+- **Nothing is proved of what the browser keeps, and a score can be lost there.** If two tabs save
+  within a few milliseconds, one change may vanish with no warning, as when a show ends in one tab
+  while an arrow key is held in another (REVIEWS.md). An older page or an unreadable save also loses
+  scores, as told above. That a finished show is scored at all, that a save writes what it was asked
+  to and keeps the rest, and that a mark reaches the other tabs, are only tested.
+- **That the controls use these rules correctly is mostly only tested.** That includes that a press
+  and a save obey this tab's locks, that nothing else unlocks a singer (Start over, say), that a
+  hint uses his part of the goal, and that a show stays solo or not from its drop to its end.
+- The proofs take the swings' motion as the code works it out, and say nothing about what's drawn.
+  Exactly how the points fall with distance is only tested.
+- That a routine has at least one marked beat, and that its beats are in order, is checked each time
+  one is made.
 
 ### Only tested
 
