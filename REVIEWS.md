@@ -58,3 +58,60 @@ was tried, and nobody listened to the sound.
 - Back and Forward, a frozen tab, odd links, stopping and dropping again at once, a show that ends
   under a dialog, a double tap on a dialog's button, a second finger, full storage, and a save of
   all 9,999 encores, with which a change takes 0.2 s.
+
+## 2027-01-09, of 3ddca6a
+
+This second review looked where the first didn't, and found two small bugs. Neither loses a score.
+The code is the same, so the two above are still open. Each case starts with nothing saved.
+
+### Bugs, worst first
+
+**1. Coming back from another tab changes who's chosen, so the keys act on the wrong singer.**
+
+- Input: in Step Up to Me, click "More rope for Ash". Press 3 and Down, so that Cruz is chosen and
+  at 3.9/25. Look at any other tab, come back, and press Down.
+- Right: Cruz is at 4.0/25 and Ash stays at 3.1/25, since the player chose nobody else. That's what
+  happens if no button on the desk was clicked first.
+- Seen, in 3 of 3 tries: Ash is chosen on coming back. He goes to 3.2/25, which is saved, and Cruz
+  doesn't move. Likewise, click "Lock Ash", press 2, leave and come back: L unlocks Ash, when it
+  should lock Benji. Unlike the first review's bug 2, this needs no slider.
+
+**2. Undo stops after 1,000 steps, short of where README.md says that it goes.**
+
+- Input: in Step Up to Me, press 2, Down and 1. Hold Left and then Right for 60 repeats each, nine
+  times over, which is 36 seconds of sweeping Ash's pull. Then undo until Undo is disabled.
+- Right: Ash is at 3.0/25 and Benji at 3.4/25. README.md says that Undo "goes back as far as the
+  last reload, change of song, or change to that song's swings in another tab".
+- Seen: it stops with Ash at 3.0/40, partway through a sweep, and Benji at 3.5/25. Every repeat of
+  a held key is a step, and the oldest are dropped with no warning.
+
+### For the owner to decide
+
+- **On a phone that's on its side, the show plays out of sight.** At 844 by 340 or 667 by 331,
+  "Drop them!" and the stage are never in view together. Scroll down and press it: the page stays
+  on the disabled desk, and the player has a one-second count-in to scroll back up. Upright, and at
+  932 by 370, the stage is in view. Should a drop bring it into view?
+- **A tap that only means to choose a singer can move him.** At 390 by 800, set Top of the Pile to
+  3.4/53, 2.5/25, 3.8/55, 2.5/47, 3.1/52, which fills all ten marks. Tap Eli's chest, and let the
+  finger slip 2 px to the right. He's saved at 3.0/51, and eight are filled. A slip of 1 px right
+  and down loses one. Undo brings it back. The touch was simulated, so try it on a real phone.
+- **The hint button moves after the first hint.** At 390 by 664, scroll just far enough to see it,
+  and tap its middle. It jumps up by 30 px, so a second tap there, for his pull, misses it.
+
+### What else was tried, and held
+
+All of it was on the built page in headless Chromium, in real time. No real phone or other browser
+was tried.
+
+- All 9,999 encores have the same rings, shapes and bars in the browser as in the native build that
+  slow/encores.stet pins. The slowest opened in 1.7 s, on a busy machine.
+- Doing as Coach says, one key at a time, filled every mark in the tour and in two encores.
+- The big chord was scheduled within about 0.1 s of the flash, even with the processor slowed
+  sixfold or the sound turned on mid-show. Turned on from another tab, it was 0.3 s late. Nobody
+  listened to it.
+- At 22 sizes from 320 by 256 to 2560 by 1300, every control could be reached, and nothing scrolled
+  sideways.
+- Leaving the site and coming Back, with and without the browser's page cache, kept another tab's
+  change. From the cache, Undo couldn't erase that change, and a show left midway was scored.
+- Keys under each dialog, Caps Lock, a focused control that becomes disabled, choosing another
+  singer mid-slide, a drag let go off the stage, twelve odd encore numbers, and blocked storage.
