@@ -1,7 +1,10 @@
 import random
 import test_tabs { BrowserTab, css, open_blank_tab, open_tab, wait }
 import ./rules/band { Singer }
-import ./testing { drawn_at, first_solution, point_on_stage, rig_all, setting_of }
+import ./testing {
+  drawn_at, first_solution, play_first_song, point_on_stage, rig_all, setting_of, swings_in,
+  untouched,
+}
 
 with test_tabs
 
@@ -108,6 +111,31 @@ test "Undo and Redo retrace this tab's changes, until another tab changes the sa
     expect tab.is_disabled("Undo") == past.is_empty()
     expect tab.is_disabled("Redo") == future.is_empty()
   }
+}
+
+fn save_in(tab: BrowserTab) -> Map<Text, Text?> {
+  Map.of(tab.stored_keys(:local), key => (key, tab.stored(:local, key)))
+}
+
+fn store_all(tab: BrowserTab, texts: Map<Text, Text?>) {
+  for key, text in texts { tab.store(:local, key, text) }
+}
+
+fn scores_in(tab: BrowserTab) -> List<Text> { tab.texts(css(".song .best, .song .solo")) }
+
+// A tab takes a few milliseconds to hear of another's save. So here each has a browser of its own,
+// and what the second wrote lands afterward. slow/two_tabs.mjs has the real race.
+test "a show keeps its score if it ends as another tab changes its swings" {
+  (tab, other) = (open_tab("/?song=step_up"), open_tab("/?song=halo", browser: "other"))
+  expect play_first_song(tab) == "37%"
+  other.press("left")
+  store_all(tab, save_in(other))
+  tab.reload()
+  expect scores_in(tab) == ["37%", "Solo 37%"]
+  for button in ["More rope for Ash", "Best take"] { tab.click(button) }
+  expect swings_in(tab) == untouched
+  tab.visit("/?song=halo")
+  expect swings_in(tab) == "3.0/26 3.4/25 3.8/25 4.2/25 4.6/25"
 }
 
 const spoiled_notice = "Your saved swings and scores couldn't be read, so you're starting afresh."
