@@ -2,8 +2,8 @@ import random
 import test_tabs { BrowserTab, css, open_blank_tab, open_tab, wait }
 import ./rules/band { Singer }
 import ./testing {
-  drawn_at, first_solution, play_first_song, point_on_stage, rig_all, setting_of, swings_in,
-  untouched,
+  all_but_ash, is_helped, drawn_at, first_solution, play_first_song, point_on_stage, rig_all,
+  setting_of, swings_in, untouched,
 }
 
 with test_tabs
@@ -136,6 +136,94 @@ test "a show keeps its score if it ends as another tab changes its swings" {
   expect swings_in(tab) == untouched
   tab.visit("/?song=halo")
   expect swings_in(tab) == "3.0/26 3.4/25 3.8/25 4.2/25 4.6/25"
+}
+
+type Act = arrow | start_over | undo | best_take | hint | coach | show_me | solo_show | helped_show
+
+fn play(tab: BrowserTab) {
+  tab.set_frame_rate(1)
+  tab.press("d")
+  wait(10s)
+  tab.click("Back to the swings")
+}
+
+fn perform(tab: BrowserTab, act: Act) {
+  match act {
+    :arrow => tab.press("down")
+    :start_over => tab.click("Start over")
+    :undo => for key in ["up", "up", "ctrl+z"] { tab.press(key) }
+    :best_take => tab.click("Best take")
+    :hint => tab.click("Hint for Ash")
+    :coach | :helped_show => tab.click("Coach")
+    :show_me => for button in ["Show me", "Stop"] { tab.click(button) }
+    :solo_show => {}
+  }
+
+  if act is :solo_show | :helped_show { play(tab) }
+}
+
+// A song's swings, its mark, and its scores with their take.
+fn parts_in(tab: BrowserTab) -> [Text; 3] {
+  swings = swings_in(tab)
+  if tab.is_enabled("Best take") { tab.click("Best take") }
+  [swings, "helped: {is_helped(tab)}", "{scores_in(tab).join(" ")} by {swings_in(tab)}"]
+}
+
+// Makes a browser's save just this one.
+fn replace_save(tab: BrowserTab, save: Map<Text, Text?>) {
+  for key, text in save_in(tab) {
+    if not save.has(key) { tab.store(:local, key, none) }
+  }
+
+  store_all(tab, save)
+}
+
+// What one tab wrote for a song, and how that left the song.
+data Outcome { act: Act, song: Int, written: Map<Text, Text?>, parts: [Text; 3] }
+
+test "whatever two tabs do at the same moment, each keeps all that the other didn't also change" {
+  set_time_limit(120s)
+  addresses = ["/?song=step_up", "/?song=valerie"]
+  tab = open_tab("/")
+  tab.click("Sound")
+  for i, settings in [all_but_ash, [(44, 50), (47, 52), (52, 58), (44, 37), (36, 45)]] {
+    tab.visit(addresses[i])
+    play(tab)
+    rig_all(tab, settings)
+    tab.click("Less pull for Ash")
+  }
+
+  start = save_in(tab)
+  var at_start = List<[Text; 3]>(), outcomes = List<Outcome>()
+  for song, address in addresses {
+    tab.visit(address)
+    at_start.push(parts_in(tab))
+    for act in Act.all {
+      replace_save(tab, start)
+      tab.reload()
+      perform(tab, act)
+      written = save_in(tab).filter((key, text) => start.get(key) != some(text))
+      outcomes.push(Outcome { act, song, written, parts: parts_in(tab) })
+      expect outcomes.last()?.parts != at_start[song]
+    }
+  }
+
+  // Our tab has the first song, and their save lands after ours.
+  tab.visit(addresses[0])
+  for ours in outcomes.filter(outcome => outcome.song == 0) {
+    for theirs in outcomes {
+      var save = copy start
+      for outcome in [ours, theirs] {
+        for key, text in outcome.written { save[key] = text }
+      }
+
+      replace_save(tab, save)
+      for i, part in parts_in(tab) {
+        if theirs.song == 0 and theirs.parts[i] != at_start[0][i] { continue }
+        expect (ours.act, theirs.act, part) == (ours.act, theirs.act, ours.parts[i])
+      }
+    }
+  }
 }
 
 const spoiled_notice = "Your saved swings and scores couldn't be read, so you're starting afresh."
