@@ -16,11 +16,9 @@ After a change in site/src/rules, also check every encore, which takes a few min
 
     stet build slow/encores.stet -o tmp/encores && tmp/encores
 
-## A question for the owner
+After a change to how the page saves, race two real tabs, which takes about as long:
 
-Should a hint and Best take get past a lock? The ticket on locks doesn't say. Here they unlock anyone
-they move, as Undo does, so that hints still end at 100% and a take still earns its score. The other
-way is to refuse them until he's unlocked by hand.
+    stet build && node slow/two_tabs.mjs site/tmp/site
 
 ## How to play
 
@@ -38,9 +36,28 @@ swings, scores and best take. Neither "Show me" nor a stopped show is scored. A 
 hidden tab, and is scored when it ends.
 
 Tabs share the swings, and if two move the same singer at once, the one that lets go last wins. Undo
-goes back as far as the last reload, change of song, or change to that song's swings in another tab.
-If the save can't be read, the page says so and starts afresh. The browser keeps the old text under
-"five-singers.career.unread".
+goes back at most 1,000 steps, and each repeat of a held key is a step. It stops at the last reload,
+change of song, or change to that song's swings in another tab.
+
+### Saving
+
+Each song has four entries in the browser's storage, which are written separately: its swings, its
+best solo show, its best helped show, and its mark. This must always hold:
+
+- Changing swings in one tab never loses a score, a solo score, a take or a helped mark from another.
+
+These limits remain:
+
+- If two tabs write the same entry within a few milliseconds, the later one wins. That takes two
+  changes to one song's swings, or two shows of one song that end together and are both solo or both
+  helped. The better of those two shows may then be lost.
+- Older pages keep everything under "five-singers.career". This page reads that whole, and adds its
+  own entries. A tab that's still running an older page doesn't see those entries, marks included,
+  and the swings that it sets count only in songs where this page has set none.
+- A browser's 5 MB holds about 9,000 songs that have all four entries, or fewer beside a large older
+  save. When a change can't be saved, the page says so, and tries again with the next one.
+- If an entry or the older save can't be read, the page says so and does without it. The browser
+  keeps its text, with ".unread" added to its key.
 
 ### Locks
 
@@ -82,8 +99,8 @@ the choice of the next song go by the best.
 
 **Best take** puts back the swings that earned the best score, the latest if there's a tie. It's one
 step for Undo, and isn't help. A save from before all this has no solo scores, takes or marks, and
-a tab that's still running that older page drops them when it saves. If a song loses its mark while
-Coach is on, it's marked again at once.
+a tab that's still running that page drops any that are in the older save. If a song loses its mark
+while Coach is on, it's marked again at once.
 
 These must always hold:
 
@@ -123,32 +140,35 @@ These are proved of the game's rules, in site/src/rules.
 - **A solo score never exceeds the best,** and only a solo show changes it. Recording a score,
   marking a song as helped and setting its swings never lower a score, remove a mark or touch
   another song (career.stet).
+- **Two entries share a key only if they're of the same song and kind,** so swings never replace a
+  show or a mark. A show gives way only to one that's as good. The career that's built from the
+  entries has every mark, and scores and solo scores at least as high as their shows' (ledger.stet).
 - **A change of the swings leaves out whoever is locked,** and sets the others as asked. A press on
   the stage never picks a locked singer. Switching a padlock changes no other. Unlocking for Undo,
-  Redo, a hint or Best take frees just those who are moved (career.stet, locks.stet, reach.stet).
+  Redo, a hint or Best take frees just those who are moved (locks.stet, reach.stet).
 - Every song has a name of its own for links and saves, which leads back to it (songs.stet).
 
 These are proved of the page, and rest on Stet's experimental model of one (app.stet, game.stet,
-coach.stet, rig.stet).
+coach.stet, rig.stet, saved.stet).
 
 - Drop them! plays the player's own swings. The show starts as solo just if the song isn't marked as
   helped and Coach is off.
 - The page asks to save a score only for the show on stage, once that has ended, under the song
   that's open, and with the swings that were dropped. It never does for Show me.
 - Coach, a hint and Show me each ask to mark the open song as helped.
-- Whenever the page asks to save swings, it passes on this tab's locks. Switching a padlock saves
-  nothing, and does nothing during a show, a drag, or while a slider is held.
-- The page saves nothing but scores, marks, swings and the sound's switch.
+- Whenever the page asks to save swings, it passes on this tab's locks, and the entry that's made
+  keeps each locked singer as the career has him. Switching a padlock saves nothing, and does nothing
+  during a show, a drag, or while a slider is held.
+- The page writes to storage only to save entries and the sound's switch, and to set aside a text.
 
 ### Where the proofs stop
 
-- **Nothing is proved of what the browser keeps, and a score can be lost there.** If two tabs save
-  within a few milliseconds, one change may vanish with no warning, as when a show ends in one tab
-  while an arrow key is held in another (REVIEWS.md). An older page or an unreadable save also loses
-  scores, as told above. That a finished show is scored at all, that a save writes what it was asked
-  to and keeps the rest, and that a mark reaches the other tabs, are only tested.
+- **Nothing is proved of what the browser keeps,** and Saving, above, has the ways to lose a score
+  there. That a finished show is scored at all, that an entry is written under its key and read back,
+  that the career gets the entries' swings and takes, and that a mark reaches the other tabs, are
+  only tested.
 - **That the controls use these rules correctly is mostly only tested.** That includes that a press
-  and a save obey this tab's locks, that nothing else unlocks a singer (Start over, say), that a
+  obeys this tab's locks, that nothing else unlocks a singer (Start over, say), that a
   hint uses his part of the goal, and that a show stays solo or not from its drop to its end.
 - The proofs take the swings' motion as the code works it out, and say nothing about what's drawn.
   Exactly how the points fall with distance is only tested.
@@ -174,6 +194,8 @@ coach.stet, rig.stet).
 - The sliders reach both ends of the ropes' and pulls' ranges, so any release can be set.
 - Dragging, an interrupted touch, the keys, Undo, saving, a spoiled save, a hidden tab, several tabs
   at once, links and the phone's layout.
+- Two tabs that save at the same moment keep each other's work, for every pair of nine ways to change
+  a song. slow/two_tabs.mjs races real tabs. Saves in the older layouts load whole.
 - The times of the count-in, the drum, the big chords, the shutter and the singers' notes.
 - **A link or a saved score always means the same routine.** The tests pin the tempo, swings, beats,
   shapes and places of the tour and the first 200 encores, and slow/encores.stet pins all 9,999.
@@ -199,8 +221,8 @@ encores have two poses, and the rest have three. Nos. 1228 and 8384 happen to be
 
 - site/src/rules has the rules, as plain values and functions. composer.stet searches for releases
   that make tidy shapes, and songs.stet has the best that it found. solutions.stet finds all of a
-  routine's perfect releases, once for each song, and goal.stet picks the nearest. survey.stet
-  measures routines for the tests.
+  routine's perfect releases, once for each song, and goal.stet picks the nearest. ledger.stet
+  lays out the save, and survey.stet measures routines for the tests.
 - game.stet, rig.stet, coach.stet and saved.stet in site/src have the page's state, and keys.stet
   and speakers.stet have the keyboard and the sound.
 - site/src/views has what's drawn, with each file's styles and tests beside it.

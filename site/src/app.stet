@@ -6,6 +6,7 @@ import ./keys
 import ./rig
 import ./rules/career { Career }
 import ./rules/goal { hinted }
+import ./rules/ledger { Ledger }
 import ./rules/locks { Locks }
 import ./rules/show { Show }
 import ./saved
@@ -50,7 +51,6 @@ claim before game.begin(phase, release) {
 
 // Swings are saved only under this tab's locks, and so never move a singer who's locked here.
 claim before saved.set_release(_, _, locks) { locks == rig.locks }
-claim never uses Career.set_release except [saved.set_release]
 
 // Only Undo, Redo, a hint and Best take get past a lock, which they do by opening it.
 claim never uses Locks.open_for except [
@@ -60,14 +60,12 @@ claim never uses Locks.open_for except [
   tools.restore_best_take,
 ]
 
-claim never uses Career.record except [saved.record]
+// Nothing gets into the career but scores, swings and marks that were saved as above.
+claim never uses saved.save except [saved.record, saved.set_release, saved.mark_helped]
+claim never uses Career.record except [Ledger.onto]
+claim never uses Career.set_release except [Ledger.onto]
 
-claim never uses Storage.set except [
-  saved.record,
-  saved.set_release,
-  saved.mark_helped,
-  speakers.toggle,
-]
+claim never uses Storage.set except [saved.write_unsaved, saved.set_aside, speakers.toggle]
 
 view Page() {
   <div class="hall dark" on.keydown={keys.press(event)}>

@@ -82,20 +82,22 @@ test "the coach talks through a rehearsal, is quiet in a show, and leaves the ke
   expect line_in(tab) == "Cruz is set. Try Ash."
 }
 
+const mark_key = "five-singers.ledger.help.step_up"
+
 test "a coached show isn't solo, even if the save has been spoiled meanwhile" {
   tab = coached("step_up")
-  tab.store(:local, "five-singers.career", "spoiled")
+  for key in ["five-singers.career", mark_key] { tab.store(:local, key, "spoiled") }
   expect play_first_song(tab) == "37%" and tab.count(css(".solo")) == 0
 }
 
 test "a song that loses its mark while Coach is on gets it back, and stays lost otherwise" {
   tab = coached("step_up")
-  from_older_page = `{"releases":{},"scores":{"step_up":81}}`
-  tab.store(:local, "five-singers.career", from_older_page)
+  tab.store(:local, "five-singers.career", `{"releases":{},"scores":{"step_up":81}}`)
+  tab.store(:local, mark_key, none)
   expect line_in(tab) == "Ash needs a longer rope and more pull." and is_helped(tab)
   tab.reload()
   expect is_helped(tab) and tab.texts(css(".song .best")) == ["81%"]
-  tab.store(:local, "five-singers.career", from_older_page)
+  tab.store(:local, mark_key, none)
   expect not is_helped(tab) and tab.is_enabled("Hint for Ash")
 }
 
@@ -104,7 +106,7 @@ test "Coach leaves a spoiled save alone, and marks the song again in one that's 
   tab.store(:local, "five-singers.career", "spoiled")
   expect is_helped(tab) and tab.has_text(css(".toast"), "couldn't be read")
   expect tab.stored(:local, "five-singers.career") == "spoiled"
-  tab.store(:local, "five-singers.career", none)
+  for key in tab.stored_keys(:local) { tab.store(:local, key, none) }
   tab.reload()
   expect is_helped(tab)
 }

@@ -222,12 +222,10 @@ test "a locked singer isn't put back by a tab that hasn't yet heard of his move"
   (tab, other) = (open_tab("/"), open_tab("/", browser: "other"))
   other.click("More rope for Ash")
   tab.click("Lock Ash")
-  tab.store(
-    :local,
-    "five-singers.career",
-    other.stored(:local, "five-singers.career"),
-    is_heard: false,
-  )
+  for key in other.stored_keys(:local) {
+    tab.store(:local, key, other.stored(:local, key), is_heard: false)
+  }
+
   tab.click("More rope for Eli")
   expect swings_in(tab) == "3.1/25 3.4/25 3.8/25 4.2/25 4.7/25" and locked_in(tab) == "Ash"
 }

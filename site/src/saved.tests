@@ -1,5 +1,6 @@
+import json
 import random
-import test_tabs { BrowserTab, css, open_blank_tab, open_tab, wait }
+import test_tabs { BrowserTab, becomes_true, css, open_blank_tab, open_tab, wait }
 import ./rules/band { Singer }
 import ./testing {
   all_but_ash, is_helped, drawn_at, first_solution, play_first_song, point_on_stage, rig_all,
@@ -226,6 +227,97 @@ test "whatever two tabs do at the same moment, each keeps all that the other did
   }
 }
 
+// This is the opening release as it's saved, but for Ash's rope.
+fn saved_swings(ash_rope: Int) -> Text {
+  "[" + [ash_rope, 34, 38, 42, 46].map(rope => "\{\"rope\":{rope},\"pull\":25}").join(",") + "]"
+}
+
+fn expect_the_saved_career(tab: BrowserTab) {
+  tab.visit("/?song=strings")
+  expect is_helped(tab) and setting_of(tab, 1) == "4.6 m 25°"
+  tab.visit("/?song=step_up")
+  expect tab.count(css(".toast")) == 0 and not is_helped(tab)
+  expect setting_of(tab, 1) == "3.1 m 25°" and scores_in(tab) == ["37%", "Solo 37%"]
+  tab.click("Best take")
+  tab.reload()
+  expect swings_in(tab) == untouched and scores_in(tab) == ["37%", "Solo 37%"]
+}
+
+test "a career that was saved under one key loads whole" {
+  tab = open_blank_tab()
+  text = `{"releases":{"step_up":`
+    + saved_swings(31)
+    + `,"strings":`
+    + saved_swings(46)
+    + `},"scores":{"step_up":37},"takes":{"step_up":`
+    + saved_swings(30)
+    + `},"solos":{"step_up":37},"helped":["strings"]}`
+  tab.store(:local, "five-singers.career", text)
+  expect_the_saved_career(tab)
+  expect tab.stored(:local, "five-singers.career") == text
+}
+
+test "so does one that was saved as entries, whatever an older page writes beside them" {
+  tab = open_blank_tab()
+  for (name, text) in [
+    ("swings.step_up", `{"swings":` + saved_swings(31) + "}"),
+    ("swings.strings", `{"swings":` + saved_swings(46) + "}"),
+    ("solo_show.step_up", `{"show":[37,` + saved_swings(30) + ",true]}"),
+    ("helped_show.step_up", `{"show":[36,` + saved_swings(29) + ",false]}"),
+    ("help.strings", json.encode("help")),
+  ] {
+    tab.store(:local, "five-singers.ledger.{name}", text)
+  }
+
+  tab.store(:local, "five-singers.career", `{"releases":{"step_up":` + saved_swings(20) + "}}")
+  expect_the_saved_career(tab)
+}
+
+test "a worse show doesn't replace a better one that its tab hasn't yet heard of" {
+  (tab, other) = (open_tab("/"), open_tab("/", browser: "other"))
+  rig_all(other, all_but_ash)
+  expect play_first_song(other) == "81%"
+  for key, text in save_in(other) { tab.store(:local, key, text, is_heard: false) }
+  expect play_first_song(tab) == "37%"
+  tab.reload()
+  expect scores_in(tab) == ["81%", "Solo 81%"]
+}
+
+test "a player is warned for as long as a change is unsaved, and it's tried again" {
+  warning = "Your changes couldn't be saved on this device."
+  tab = open_tab("/")
+  for retry in ["More pull for Ash", "Try again"] {
+    tab.set_storage_full(true)
+    tab.click("More rope for Ash")
+    tab.click("Try again")
+    expect tab.is_visible(warning)
+    tab.set_storage_full(false)
+    tab.click(retry)
+    expect becomes_true(1s, () => not tab.is_visible(warning))
+  }
+
+  tab.reload()
+  expect setting_of(tab, 1) == "3.2 m 26°"
+}
+
+test "an entry that can't be read is reported once and set aside, and the rest are kept" {
+  tab = open_tab("/")
+  tab.click("Hint for Ash")
+  key = "five-singers.ledger.swings.step_up"
+  for text in [
+    `{"swings":` + saved_swings(56) + "}",
+    `{"show":[99,` + saved_swings(30) + ",true]}",
+  ] {
+    tab.store(:local, key, text, is_heard: false)
+    tab.reload()
+    expect tab.is_visible("Some of your saved swings or scores couldn't be read.")
+    expect tab.stored(:local, "{key}.unread") == text
+    tab.reload()
+    expect tab.count(css(".toast")) == 0 and is_helped(tab)
+    expect swings_in(tab) == untouched and scores_in(tab) == []
+  }
+}
+
 const spoiled_notice = "Your saved swings and scores couldn't be read, so you're starting afresh."
 
 test "a player whose save can't be read is told so" {
@@ -257,6 +349,7 @@ test "whatever is saved, a best score is either shown or said to be lost, and it
       lost += 1
       tab.click("More rope for Ash")
       expect tab.stored(:local, "five-singers.career.unread") == text
+      expect tab.is_enabled("Undo")
     }
 
     tab.close()

@@ -1,8 +1,7 @@
 // What's remembered between visits: each song's swings, scores and best take, and whether the
 // player has had help with it.
 import json { Json }
-import ./band { Release, Singer }
-import ./locks { Locks }
+import ./band { Release }
 import ./picture { Percent }
 import ./songs { Song, Track, opening_release }
 
@@ -57,23 +56,15 @@ pub fn Career.new() -> Career {
 
 pub fn Career.release(self, song: Song) -> Release { @releases.get(song.id()) else opening_release }
 
-pub fn Career.set_release(edit self, song: Song, release: Release, locks: Locks) {
-  claim every singer: Singer {
-    @release(song)[Int(singer)]
-      == if locks.has(singer) {
-        (old self).release(song)[Int(singer)]
-      } else {
-        release[Int(singer)]
-      }
-  }
-
+pub fn Career.set_release(edit self, song: Song, release: Release) {
+  claim @release(song) == release
   claim every other: Song {
     other == song or @release(other) == (old self).release(other)
   }
 
   claim identical(self, Career { ..old self, releases: @releases })
 
-  @releases[song.id()] = locks.allowed(@release(song), release)
+  @releases[song.id()] = release
 }
 
 pub fn Career.best(self, song: Song) -> Percent? { @scores.get(song.id()) }

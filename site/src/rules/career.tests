@@ -56,7 +56,7 @@ expect json.try_decode<Career>(`{"scores":{"halo":85},"solos":{"halo":86}}`) is 
 test "any career comes back from its save" (plays: [(Song, Release, Percent, Bool)]) {
   var career = Career()
   for (song, release, score, is_solo) in plays {
-    career.set_release(song, release, Locks())
+    career.set_release(song, release)
     career.record(song, score, release, is_solo)
     if not is_solo { career.mark_helped(song) }
   }
