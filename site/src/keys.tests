@@ -1,5 +1,5 @@
-import test_tabs { css, open_tab, wait }
-import ./testing { point_on_stage, setting_of }
+import test_tabs { BrowserTab, css, open_tab, wait }
+import ./testing { point_on_stage, setting_of, swings_in }
 
 with test_tabs
 
@@ -22,6 +22,36 @@ test "a slider that has the focus moves once, and only itself" {
   tab.press_in("Benji's rope", "right")
   tab.press_in("Rehearse", "right")
   expect setting_of(tab, 2) == "3.5 m 25°" and tab.value("Rehearse") == "1"
+}
+
+fn chosen_in(tab: BrowserTab) -> Text { tab.texts(css(".chosen .name b")).join(" ") }
+
+fn slide_ash_to_49(tab: BrowserTab) {
+  slider = tab.bounding_box("Ash's rope")
+  for rope in [30, 49] {
+    x = 8.0 + (slider.width - 16.0) * F64(rope - 20) / 35.0
+    tab.point_at("Ash's rope", x, slider.height / 2.0)
+    if rope == 30 { tab.pointer_down() } else { tab.pointer_up() }
+  }
+}
+
+test "a singer's number takes the arrow keys from a slider, and from the waves" {
+  tab = open_tab("/")
+  slide_ash_to_49(tab)
+  for key in ["2", "down"] { tab.press(key) }
+  expect swings_in(tab) == "4.9/25 3.5/25 3.8/25 4.2/25 4.6/25" and chosen_in(tab) == "Benji"
+  tab.click("Rehearse")
+  for key in ["3", "down"] { tab.press(key) }
+  expect swings_in(tab) == "4.9/25 3.5/25 3.9/25 4.2/25 4.6/25" and tab.value("Rehearse") == "32"
+}
+
+test "a slider keeps the arrow keys until a number is pressed, even its own singer's" {
+  tab = open_tab("/")
+  slide_ash_to_49(tab)
+  tab.press("down")
+  expect setting_of(tab, 1) == "4.8 m 25°"
+  for key in ["1", "down"] { tab.press(key) }
+  expect setting_of(tab, 1) == "4.9 m 25°"
 }
 
 test "Escape gives up a drag" {
