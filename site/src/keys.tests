@@ -1,5 +1,5 @@
 import test_tabs { BrowserTab, css, open_tab, wait }
-import ./testing { point_on_stage, setting_of, swings_in }
+import ./testing { drawn_at, locked_in, point_on_stage, setting_of, swings_in }
 
 with test_tabs
 
@@ -52,6 +52,74 @@ test "a slider keeps the arrow keys until a number is pressed, even its own sing
   expect setting_of(tab, 1) == "4.8 m 25°"
   for key in ["1", "down"] { tab.press(key) }
   expect setting_of(tab, 1) == "4.9 m 25°"
+}
+
+type Way =
+  | number
+  | number_in_a_show
+  | number_in_a_drag
+  | number_in_a_slide
+  | face
+  | mouse_on_stage
+  | finger_on_stage
+  | finger_on_slider
+
+fn choose_dex(tab: BrowserTab, way: Way) {
+  (x, y) = drawn_at(tab, if way == :number_in_a_drag { "ash" } else { "dex" })
+  match way {
+    :number => tab.press("4")
+    :number_in_a_show => for key in ["d", "4", "d"] { tab.press(key) }
+    :face => tab.click("Dex")
+    :number_in_a_drag | :mouse_on_stage => {
+      point_on_stage(tab, x, y)
+      tab.pointer_down()
+      if way == :number_in_a_drag { tab.press("4") }
+      point_on_stage(tab, x, y + 30.0)
+      tab.pointer_up()
+    }
+    :number_in_a_slide => {
+      tab.point_at("Ash's pull", 30.0, 12.0)
+      tab.pointer_down()
+      tab.press("4")
+      tab.point_at("Ash's pull", 60.0, 12.0)
+      tab.pointer_up()
+    }
+    :finger_on_stage => {
+      tab.finger_down(css("#stage"), x, y)
+      tab.finger_move(css("#stage"), x, y + 60.0)
+      tab.finger_up()
+    }
+    :finger_on_slider => {
+      tab.finger_down("Dex's pull", 30.0, 12.0)
+      tab.finger_move("Dex's pull", 70.0, 12.0)
+      tab.finger_up()
+    }
+  }
+}
+
+test "wherever the focus was, the arrows and L act on none but the singer who was last chosen" {
+  set_time_limit(120s)
+  tab = open_tab("/")
+  tab.set_frame_rate(4)
+  for control in ["Ash", "Ash's rope", "More pull for Ash", "Lock Ash", "Dex's pull", "Rehearse"] {
+    for way in Way.all {
+      tab.focus(control)
+      choose_dex(tab, way)
+
+      // On coming back from another tab, whatever has the focus hears that it has it again.
+      focused = css(".strip:focus-within")
+      if tab.count(focused) > 0 { tab.fire_event(focused, "focusin") }
+      before = swings_in(tab).words().list()
+      for key in ["down", "l"] { tab.press(key) }
+      after = swings_in(tab).words().list()
+      expect (control, way, locked_in(tab), chosen_in(tab)) == (control, way, "Dex", "Dex")
+      expect after[..3] == before[..3] and after[4] == before[4]
+      if way.name.starts_with("number") { expect setting_of(tab, 4) == "4.3 m 25°" }
+      tab.press("l")
+      if tab.is_enabled("Start over") { tab.click("Start over") }
+      tab.press("escape")
+    }
+  }
 }
 
 test "Escape gives up a drag" {
