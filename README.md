@@ -39,6 +39,16 @@ Tabs share the swings, and if two move the same singer at once, the one that let
 goes back at most 1,000 steps, and each repeat of a held key is a step. It stops at the last reload,
 change of song, or change to that song's swings in another tab.
 
+### Keys, fingers and small screens
+
+A slider that has the focus keeps the arrow keys until a singer's number is pressed. That takes the
+focus to his face on the desk, as does choosing him while it's on another singer's controls. A drag
+or a slide chooses its singer as it begins, so a number that's pressed in the middle still stands.
+
+These must always hold:
+
+- The arrow keys and L never act on any singer but the one whom the player last chose.
+
 ### Saving
 
 Each song has four entries in the browser's storage, which are written separately: its swings, its
@@ -194,6 +204,8 @@ coach.stet, rig.stet, saved.stet).
 - The sliders reach both ends of the ropes' and pulls' ranges, so any release can be set.
 - Dragging, an interrupted touch, the keys, Undo, saving, a spoiled save, a hidden tab, several tabs
   at once, links and the phone's layout.
+- The arrow keys and L act on the chosen singer, after eight ways of choosing him with the focus on
+  each of six controls.
 - Two tabs that save at the same moment keep each other's work, for every pair of nine ways to change
   a song. slow/two_tabs.mjs races real tabs. Saves in the older layouts load whole.
 - The times of the count-in, the drum, the big chords, the shutter and the singers' notes.

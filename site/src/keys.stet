@@ -1,4 +1,5 @@
 // The keyboard's shortcuts.
+import browser
 import widgets/shortcuts { Command, Listener }
 import ./game
 import ./rig
@@ -43,7 +44,10 @@ pub fn press(event: KeyEvent) {
   match action_wanted {
     :drop => game.drop_or_stop()
     :back_out => back_out()
-    :choose(singer) => rig.choose(singer)
+    :choose(singer) => {
+      rig.choose(singer)
+      move_focus("input[type=range]", singer)
+    }
     :nudge(rope, pull) => rig.nudge(rope, pull)
     :lock => rig.toggle_lock(copy rig.chosen)
     :undo => rig.undo()
@@ -58,7 +62,15 @@ fn back_out() {
   game.rehearse(0)
 }
 
-// A slider that has the focus keeps the arrow keys for itself.
+// If the focus is on a control that matches, it goes to a singer's face. Window.focus would also
+// scroll there, which could take the stage from under a finger.
+pub fn move_focus(from: Str, to: Singer) {
+  if Window.find(from, "").any(((_, is_focused)) => is_focused) {
+    document.query_selector("[data-owner={to.name}] .name")?.focus(prevent_scroll: true)
+  }
+}
+
+// A slider that has the focus keeps the arrow keys for itself, until a singer's number is pressed.
 pub fn keep_arrows(event: KeyEvent) {
   if event.key.starts_with("Arrow") { event.stop_propagation() }
 }

@@ -122,6 +122,32 @@ test "wherever the focus was, the arrows and L act on none but the singer who wa
   }
 }
 
+test "a number in mid-slide leaves the slide whole, as one step" {
+  tab = open_tab("/")
+  tab.point_at("Ash's pull", 30.0, 12.0)
+  tab.pointer_down()
+  tab.press("4")
+  expect tab.is_disabled("Lock Dex")
+  tab.point_at("Ash's pull", 900.0, 12.0)
+  tab.pointer_up()
+  expect setting_of(tab, 1) == "3.0 m 60°"
+  tab.click("Undo")
+  expect setting_of(tab, 1) == "3.0 m 25°" and tab.is_disabled("Undo")
+}
+
+test "a slide still ends, and is saved, if a number has hidden its slider" {
+  tab = open_tab("/")
+  tab.resize(600, 900)
+  tab.point_at("Ash's pull", 1.0, 12.0)
+  tab.pointer_down()
+  tab.press("4")
+  point_on_stage(tab, 700.0, 0.0)
+  tab.pointer_up()
+  expect tab.is_enabled("Lock Dex")
+  tab.reload()
+  expect setting_of(tab, 1) == "3.0 m 0°"
+}
+
 test "Escape gives up a drag" {
   tab = open_tab("/")
   point_on_stage(tab, -161.0, 344.0)

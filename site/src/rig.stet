@@ -4,6 +4,7 @@
 import extra/undo { History }
 import ./saved
 import ./game
+import ./keys
 import ./rules/band { Release, Singer, Spot, formation_at }
 import ./rules/locks { Locks }
 import ./rules/reach { singer_near, swing_toward }
@@ -47,7 +48,12 @@ fn with_draft(take release: Release) -> Release {
   release
 }
 
-pub fn choose(singer: Singer) { @chosen = singer }
+// If the focus stayed on another singer's controls, his slider would take the arrow keys, and he'd
+// be chosen again on the way back from another tab.
+pub fn choose(singer: Singer) {
+  @chosen = singer
+  keys.move_focus(".strip:not([data-owner={singer.name}]) *", singer)
+}
 
 pub fn toggle_lock(singer: Singer) {
   claim never uses Storage.set
@@ -65,7 +71,9 @@ pub fn adjust(singer: Singer, swing: Swing) {
 
   // A slider that ends where it began sends no change event, so nothing would end its draft.
   @draft[Int(singer)] = if swing == @committed[Int(singer)] { none } else { swing }
-  @chosen = singer
+
+  // A gesture chose its singer when it began, and a number may have chosen another since.
+  if not @is_dragging and not @is_holding_slider { choose(singer) }
 }
 
 pub fn commit() {
@@ -91,10 +99,24 @@ pub fn cancel() {
 pub fn hold_slider(singer: Singer) {
   if game.is_playing or @locks.has(singer) { return }
   @is_holding_slider = true
+  choose(singer)
+}
+
+// A slider also reports a change when it loses the focus, which mustn't end a slide.
+pub fn hear_slider_change() {
+  if not @is_holding_slider { commit() }
+}
+
+// On a narrow desk, choosing another singer hides the slider, which then doesn't hear its slide end.
+task end_slide {
+  run while @is_holding_slider
+
+  await Window.wait_for(["pointerup"])
+  commit()
 }
 
 pub fn nudge(rope: Int, pull: Int) {
-  adjust(@chosen, @release[Int(@chosen)].nudged(rope: rope, pull: pull))
+  adjust(copy @chosen, @release[Int(@chosen)].nudged(rope: rope, pull: pull))
   commit()
 }
 
@@ -144,7 +166,7 @@ pub fn grab(pointer: Int, point: Spot) {
   if game.is_playing or (@is_dragging and not is_held_by(pointer)) { return }
   formation = formation_at(@release, game.stage_ms)
   singer = singer_near(formation, point, @chosen, @locks) else return
-  @chosen = singer
+  choose(singer)
 
   // A drag sets where he starts, so in a rehearsal the press only takes the band back there.
   if game.rehearsal_tick > 0 {

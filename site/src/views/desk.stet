@@ -20,6 +20,7 @@ view Strip(singer: Singer) {
 
   <div
     class="strip"
+    data-owner={singer.name}
     class.chosen={@is_chosen}
     style.--singer={singer.color}
     on.focusin={rig.choose(singer)}
@@ -116,7 +117,7 @@ view Fader(
       on.pointercancel={rig.commit()}
       on.input={on.move(value)}
       on.keydown={keys.keep_arrows(event)}
-      on.change={rig.commit()}
+      on.change={rig.hear_slider_change()}
     />
   </div>
 }
