@@ -175,6 +175,38 @@ test "a finger's slide holds the padlocks until it ends or is interrupted, and i
   expect swings_in(tab) == untouched and tab.is_disabled("Undo")
 }
 
+fn open_phone(width: Int, height: Int) -> BrowserTab {
+  tab = open_blank_tab(browser: "{width}")
+  tab.add_touch_screen()
+  tab.resize(width, height)
+  tab.visit("/?song=strings")
+  tab
+}
+
+fn scroll_of(tab: BrowserTab) -> F64 { -tab.bounding_box(css(".hall")).y }
+
+test "a swipe from a slider only scrolls, but a slide or a tap sets it" {
+  tab = open_phone(390, 664)
+  for button in ["More rope for Ash", "Undo"] { tab.tap(button) }
+  slider = tab.bounding_box("Ash's pull")
+  (right, middle) = (slider.width - 12.0, slider.height / 2.0)
+  tab.finger_down("Ash's pull", right, middle)
+  tab.finger_move("Ash's pull", right, middle - 130.0)
+  tab.finger_up()
+  expect scroll_of(tab) > 100.0 and setting_of(tab, 1) == "3.0 m 25°"
+  expect tab.value("Ash's pull") == "25" and tab.is_disabled("Undo") and tab.is_enabled("Redo")
+
+  tab.finger_down("Ash's pull", right, middle)
+  tab.finger_move("Ash's pull", 1.0, middle)
+  tab.finger_up()
+  expect setting_of(tab, 1) == "3.0 m 0°"
+  tab.tap("Undo")
+  expect setting_of(tab, 1) == "3.0 m 25°" and tab.is_disabled("Undo")
+  tab.tap("Ash's pull")
+  tab.reload()
+  expect setting_of(tab, 1) == "3.0 m 30°"
+}
+
 test "on a phone, the faces show who's locked, and the padlock is in view with the stage" {
   tab = open_tab("/")
   tab.resize(390, 800)
