@@ -207,6 +207,38 @@ test "a swipe from a slider only scrolls, but a slide or a tap sets it" {
   expect setting_of(tab, 1) == "3.0 m 30°"
 }
 
+// All that a touch which only scrolls has to leave alone.
+fn rigging_in(tab: BrowserTab) -> Text {
+  save = tab.stored_keys(:local).map(key => tab.stored(:local, key) else "").join(" ")
+  history = "{tab.is_enabled("Undo")} {tab.is_enabled("Redo")}"
+  desk = "{tab.texts(css(".chosen .name b")).join("")} {locked_in(tab)} {swings_in(tab)}"
+  "{desk} {tab.value("Ash's pull")} {tab.is_enabled(css(".chosen .padlock"))} {history} {save}"
+}
+
+test "a touch that scrolls changes no swing, whichever control it starts on and however it slants" {
+  set_time_limit(120s)
+  for (width, height) in [(390, 664), (850, 560)] {
+    tab = open_phone(width, height)
+    for button in ["More rope for Ash", "More pull for Ash", "Undo"] { tab.tap(button) }
+    before = rigging_in(tab)
+    controls = [
+      "Ash's rope", "Ash's pull", "Less rope for Ash", "Lock Ash", "Dex", "Rehearse", "Undo",
+    ]
+    for control in controls[..] + if width > 800 { ["Dex's pull"][..] } else { [] } {
+      for (share, slant) in [(0.1, 0.0), (0.9, -60.0), (0.1, 130.0), (0.9, -130.0)] {
+        tab.scroll_by(css("#stage"), 0.0, 100.0 - scroll_of(tab))
+        box = tab.bounding_box(control)
+        (x, y) = (box.width * share, box.height / 2.0)
+        tab.finger_down(control, x, y)
+        tab.finger_move(control, x + slant, y - 130.0)
+        tab.finger_up()
+        expect scroll_of(tab) > 150.0
+        expect (control, slant, rigging_in(tab)) == (control, slant, before)
+      }
+    }
+  }
+}
+
 test "on a phone, the faces show who's locked, and the padlock is in view with the stage" {
   tab = open_tab("/")
   tab.resize(390, 800)
