@@ -45,9 +45,13 @@ A slider that has the focus keeps the arrow keys until a singer's number is pres
 focus to his face on the desk, as does choosing him while it's on another singer's controls. A drag
 or a slide chooses its singer as it begins, so a number that's pressed in the middle still stands.
 
+A touch on a singer's slider is given up if it becomes a scroll, or is interrupted. His swing, Undo,
+Redo and the choice of singer are then as they were.
+
 These must always hold:
 
 - The arrow keys and L never act on any singer but the one whom the player last chose.
+- A touch that only scrolls the page, or only taps the stage, changes no swing.
 
 ### Saving
 
@@ -206,6 +210,7 @@ coach.stet, rig.stet, saved.stet).
   at once, links and the phone's layout.
 - The arrow keys and L act on the chosen singer, after eight ways of choosing him with the focus on
   each of six controls.
+- A swipe that scrolls changes no swing, from each kind of control and at four slants.
 - Two tabs that save at the same moment keep each other's work, for every pair of nine ways to change
   a song. slow/two_tabs.mjs races real tabs. Saves in the older layouts load whole.
 - The times of the count-in, the drum, the big chords, the shutter and the singers' notes.

@@ -24,6 +24,7 @@ var grip: Grip? = none
 
 // A slide has no draft before the slider moves, or when it's back where it began.
 var is_holding_slider = false
+var chosen_before_slide: Singer? = none
 var before_gesture = opening_release
 var history = History<Release>.new()
 var last_saved: Release? = none
@@ -52,6 +53,7 @@ fn with_draft(take release: Release) -> Release {
 // be chosen again on the way back from another tab.
 pub fn choose(singer: Singer) {
   @chosen = singer
+  @chosen_before_slide = none
   keys.move_focus(".strip:not([data-owner={singer.name}]) *", singer)
 }
 
@@ -99,7 +101,17 @@ pub fn cancel() {
 pub fn hold_slider(singer: Singer) {
   if game.is_playing or @locks.has(singer) { return }
   @is_holding_slider = true
+  earlier = copy @chosen
   choose(singer)
+  @chosen_before_slide = earlier
+}
+
+// A touch that turns into a scroll meant neither to set the singer nor to choose him.
+pub fn give_up_slide() {
+  claim never uses Storage.set
+
+  if @is_holding_slider and @chosen_before_slide is some(earlier) { choose(earlier) }
+  cancel()
 }
 
 // A slider also reports a change when it loses the focus, which mustn't end a slide.

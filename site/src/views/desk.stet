@@ -80,6 +80,9 @@ view Fader(
 ) {
   live is_locked = rig.locks.has(owner)
 
+  // After a slanting swipe has begun to scroll, the browser goes on sliding until the finger lifts.
+  var is_scrolling = false
+
   fn step(change: Int) {
     on.move(setting + change)
     rig.commit()
@@ -112,10 +115,18 @@ view Fader(
       max={high}
       value={setting}
       disabled={@is_locked}
-      on.pointerdown={if event.button == 0 { rig.hold_slider(owner) }}
+      on.pointerdown={
+        @is_scrolling = false
+        if event.button == 0 { rig.hold_slider(owner) }
+      }
       on.pointerup={rig.commit()}
-      on.pointercancel={rig.commit()}
-      on.input={on.move(value)}
+      on.pointercancel={
+        @is_scrolling = event.touch or event.pen
+        rig.give_up_slide()
+      }
+      on.touchend={@is_scrolling = false}
+      on.touchcancel={@is_scrolling = false}
+      on.input={if not @is_scrolling { on.move(value) }}
       on.keydown={keys.keep_arrows(event)}
       on.change={rig.hear_slider_change()}
     />

@@ -219,20 +219,26 @@ test "a touch that scrolls changes no swing, whichever control it starts on and 
   set_time_limit(120s)
   for (width, height) in [(390, 664), (850, 560)] {
     tab = open_phone(width, height)
-    for button in ["More rope for Ash", "More pull for Ash", "Undo"] { tab.tap(button) }
+    for button in ["More rope for Ash", "More pull for Ash", "Undo"] {
+      tab.tap(button)
+      wait(1s)
+    }
+
     before = rigging_in(tab)
     controls = [
       "Ash's rope", "Ash's pull", "Less rope for Ash", "Lock Ash", "Dex", "Rehearse", "Undo",
     ]
     for control in controls[..] + if width > 800 { ["Dex's pull"][..] } else { [] } {
-      for (share, slant) in [(0.1, 0.0), (0.9, -60.0), (0.1, 130.0), (0.9, -130.0)] {
+      for (share, slant) in [(0.1, 0.0), (0.75, 60.0), (0.1, 110.0), (0.75, 130.0)] {
         tab.scroll_by(css("#stage"), 0.0, 100.0 - scroll_of(tab))
         box = tab.bounding_box(control)
         (x, y) = (box.width * share, box.height / 2.0)
+        inward = if box.x + x < F64(width) / 2.0 { slant } else { -slant }
         tab.finger_down(control, x, y)
-        tab.finger_move(control, x + slant, y - 130.0)
+        scroll_at_touch = scroll_of(tab)
+        tab.finger_move(control, x + inward, y - 130.0)
         tab.finger_up()
-        expect scroll_of(tab) > 150.0
+        expect scroll_of(tab) > scroll_at_touch + 100.0
         expect (control, slant, rigging_in(tab)) == (control, slant, before)
       }
     }
