@@ -119,7 +119,8 @@ pub fn hear_slider_change() {
   if not @is_holding_slider { commit() }
 }
 
-// On a narrow desk, choosing another singer hides the slider, which then doesn't hear its slide end.
+// On a narrow desk, choosing another singer hides the slider, which then doesn't hear its slide
+// end.
 task end_slide {
   run while @is_holding_slider
 

@@ -1,8 +1,8 @@
 import random
-import test_tabs { BrowserTab, css, open_tab }
+import test_tabs { BrowserTab, css, open_blank_tab, open_tab }
 import ./testing {
-  all_but_ash, drawn_at, is_near, locked_in, play_first_song, point_on_stage, rig_all, setting_of,
-  swings_in,
+  all_but_ash, another_way_to_the_top, drawn_at, is_near, locked_in, play_first_song,
+  point_on_stage, rig_all, setting_of, swings_in,
 }
 
 with test_tabs
@@ -105,6 +105,45 @@ test "a second finger can't steal a drag, or end it" {
   tab.finger_move(stage, -300.0, 400.0)
   tab.finger_up()
   expect setting_of(tab, 3) == "5.0 m 37°" and setting_of(tab, 5) == "4.6 m 25°"
+}
+
+// Top of the Pile on a phone, scoring 100%, with Ash chosen and nothing to undo.
+fn open_top_on_a_phone() -> BrowserTab {
+  tab = open_blank_tab()
+  tab.add_touch_screen()
+  tab.visit("/?song=top")
+  rig_all(tab, another_way_to_the_top)
+  tab.resize(390, 800)
+  tab.reload()
+  tab
+}
+
+// Lands a finger on a singer's chest, and lifts it after a path that's in pixels from there.
+fn touch(tab: BrowserTab, singer: Str, path: [(F64, F64)]) {
+  (x, y) = drawn_at(tab, singer)
+  scale = 1600.0 / tab.bounding_box(css("#stage")).width
+  tab.finger_down(css("#stage"), x, y)
+  for (right, down) in path {
+    tab.finger_move(css("#stage"), x + right * scale, y + down * scale)
+  }
+
+  tab.finger_up()
+}
+
+test "a finger that slips only chooses a singer, and one that goes further drags him" {
+  tab = open_top_on_a_phone()
+  for slip in [2.0, 7.0, 8.0] {
+    tab.press("1")
+    touch(tab, "eli", [(slip, 0.0)])
+    expect tab.texts(css(".chosen .name b")) == ["Eli"]
+    expect setting_of(tab, 5) == "3.1 m 52°" and tab.is_disabled("Undo")
+  }
+
+  touch(tab, "eli", [(20.0, 0.0)])
+  expect setting_of(tab, 5) == "2.5 m 40°"
+  tab.tap("Undo")
+  touch(tab, "eli", [(20.0, 0.0), (2.0, 0.0)])
+  expect setting_of(tab, 5) == "3.0 m 51°"
 }
 
 test "an interrupted touch gives up the drag, and the next touch starts afresh" {
