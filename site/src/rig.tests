@@ -1,5 +1,6 @@
 import random
 import test_tabs { BrowserTab, css, open_blank_tab, open_tab }
+import ./rules/band { Singer }
 import ./testing {
   all_but_ash, another_way_to_the_top, drawn_at, is_near, locked_in, play_first_song,
   point_on_stage, rig_all, setting_of, swings_in,
@@ -144,6 +145,43 @@ test "a finger that slips only chooses a singer, and one that goes further drags
   tab.tap("Undo")
   touch(tab, "eli", [(20.0, 0.0), (2.0, 0.0)])
   expect setting_of(tab, 5) == "3.0 m 51°"
+}
+
+test "a touch changes no swing unless it goes over 8 px, and then it does what a mouse would" {
+  set_time_limit(120s)
+  var rng = random.new(1)
+  tab = open_top_on_a_phone()
+  for (width, height) in [(390, 800), (844, 390), (1280, 800)] {
+    tab.resize(width, height)
+    scale = 1600.0 / tab.bounding_box(css("#stage")).width
+    for i, singer in Singer.all {
+      // The finger's furthest point is the second of three, and it may be in any direction.
+      for furthest in [7.7, 8.3 + 10.0 * rng.float()] {
+        path = [7.7 * rng.float(), furthest, 3.0 + 4.0 * rng.float()].map(distance => {
+          angle = (360.0 * rng.float()).to_radians()
+          (distance * angle.cos(), distance * angle.sin())
+        })
+
+        tab.press("{i + 1}")
+        before = swings_in(tab)
+        touch(tab, singer.name, path)
+        by_finger = swings_in(tab)
+        if furthest < 8.0 {
+          expect by_finger == before and tab.is_disabled("Undo")
+          continue
+        }
+
+        tab.press("ctrl+z")
+        (x, y) = drawn_at(tab, singer.name)
+        point_on_stage(tab, x, y)
+        tab.pointer_down()
+        point_on_stage(tab, x + path[2].0 * scale, y + path[2].1 * scale)
+        tab.pointer_up()
+        expect swings_in(tab) == by_finger
+        tab.press("ctrl+z")
+      }
+    }
+  }
 }
 
 test "an interrupted touch gives up the drag, and the next touch starts afresh" {
