@@ -45,6 +45,9 @@ A slider that has the focus keeps the arrow keys until a singer's number is pres
 focus to his face on the desk, as does choosing him while it's on another singer's controls. A drag
 or a slide chooses its singer as it begins, so a number that's pressed in the middle still stands.
 
+A finger on the stage only chooses a singer until it's more than 8 px from where it landed. From then
+on it drags him, measured from where it landed. A mouse or a pen drags at once.
+
 A touch on a singer's slider is given up if it becomes a scroll, or is interrupted. His swing, Undo,
 Redo and the choice of singer are then as they were.
 
@@ -210,7 +213,8 @@ coach.stet, rig.stet, saved.stet).
   at once, links and the phone's layout.
 - The arrow keys and L act on the chosen singer, after eight ways of choosing him with the focus on
   each of six controls.
-- A swipe that scrolls changes no swing, from each kind of control and at four slants.
+- A swipe that scrolls changes no swing, from each kind of control and at four slants. Nor does a
+  touch on the stage that stays within 8 px, and one that goes further ends where a mouse would.
 - Two tabs that save at the same moment keep each other's work, for every pair of nine ways to change
   a song. slow/two_tabs.mjs races real tabs. Saves in the older layouts load whole.
 - The times of the count-in, the drum, the big chords, the shutter and the singers' notes.

@@ -11,9 +11,12 @@ import ./rules/reach { singer_near, swing_toward }
 import ./rules/songs { opening_release }
 import ./rules/swing { Swing }
 
+// How many pixels a finger can slip, and still be only tapping.
+const tap_radius = 8.0
+
 // The offset is from the pointer to the singer's chest, so that he doesn't jump when he's picked
-// up.
-data Grip { pointer: Int, singer: Singer, offset_x: F64, offset_y: F64 }
+// up. A finger's grip has the pixel where it landed, for as long as it may be a tap.
+data Grip { pointer: Int, singer: Singer, offset_x: F64, offset_y: F64, tap: (F64, F64)? }
 
 pub var chosen = Singer.ash
 pub var locks = Locks()
@@ -175,8 +178,8 @@ pub fn hear_other_tab() {
 pub fn is_held_by(pointer: Int) -> Bool { @grip?.pointer == pointer }
 
 // A second finger is ignored while the first is holding someone.
-pub fn grab(pointer: Int, point: Spot) {
-  if game.is_playing or (@is_dragging and not is_held_by(pointer)) { return }
+pub fn grab(event: PointerEvent, point: Spot) {
+  if game.is_playing or (@is_dragging and not is_held_by(event.id)) { return }
   formation = formation_at(@release, game.stage_ms)
   singer = singer_near(formation, point, @chosen, @locks) else return
   choose(singer)
@@ -190,15 +193,21 @@ pub fn grab(pointer: Int, point: Spot) {
   chest = formation[Int(singer)]
   @before_gesture = @settled
   @grip = Grip {
-    pointer,
+    pointer: event.id,
     singer,
     offset_x: F64(chest.x) - F64(point.x),
     offset_y: F64(chest.y) - F64(point.y),
+    tap: if event.touch { (event.client_x, event.client_y) } else { none },
   }
 }
 
-pub fn drag(pointer: Int, point: Spot) {
-  if @grip is some(grip) and grip.pointer == pointer {
+pub fn drag(event: PointerEvent, point: Spot) {
+  if @grip is some(grip) and grip.pointer == event.id {
+    if grip.tap is some((x, y)) {
+      if (event.client_x - x).hypot(event.client_y - y) <= tap_radius { return }
+      @grip = Grip { ..grip, tap: none }
+    }
+
     chest = Spot.nearest(F64(point.x) + grip.offset_x, F64(point.y) + grip.offset_y)
     adjust(grip.singer, swing_toward(grip.singer, chest))
   }

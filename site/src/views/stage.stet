@@ -27,8 +27,8 @@ pub view Stage() {
       aria-label="The stage"
       class.holding={rig.is_dragging}
       class.locked={game.is_playing}
-      on.pointerdown={if event.button == 0 { rig.grab(event.id, point_of(event)) }}
-      on.pointermove={rig.drag(event.id, point_of(event))}
+      on.pointerdown={if event.button == 0 { rig.grab(event, point_of(event)) }}
+      on.pointermove={rig.drag(event, point_of(event))}
       on.pointerup={if rig.is_held_by(event.id) { rig.commit() }}
       on.pointercancel={if rig.is_held_by(event.id) { rig.cancel() }}
     >
