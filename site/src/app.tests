@@ -1,4 +1,4 @@
-import test_tabs { css, open_tab, wait }
+import test_tabs { BrowserTab, css, open_blank_tab, open_tab, wait }
 import ./testing { drawn_at, is_near }
 
 with test_tabs
@@ -49,6 +49,43 @@ test "on a phone, a face brings up that singer's controls" {
   tab.tap("Dex")
   tab.tap("More rope for Dex")
   expect tab.value("Dex's rope") == "43" and not tab.is_visible("Ash's rope")
+}
+
+fn open_strings() -> BrowserTab {
+  tab = open_blank_tab()
+  tab.add_touch_screen()
+  tab.visit("/?song=strings")
+  tab.set_frame_rate(4)
+  tab
+}
+
+// Scrolls just far enough to bring a control's foot to the foot of the window.
+fn scroll_down_to(tab: BrowserTab, control: Str, height: Int) {
+  box = tab.bounding_box(control)
+  tab.scroll_by(control, 0.0, (box.y + box.height - F64(height)).ceil())
+}
+
+// Layout is in fractions of a pixel, and scrolling is in whole ones.
+fn is_stage_in_view(tab: BrowserTab, height: Int) -> Bool {
+  stage = tab.bounding_box(css("#stage"))
+  stage.y > -1.0 and stage.y + stage.height < F64(height) + 1.0
+}
+
+// This song's count-in takes a second.
+test "on a phone that's on its side, a show brings the stage into view" {
+  tab = open_strings()
+  for (width, height) in [(844, 340), (667, 331)] {
+    tab.resize(width, height)
+    for button in ["Drop them!", "Show me"] {
+      scroll_down_to(tab, button, height)
+      expect not is_stage_in_view(tab, height)
+      tab.tap(button)
+      wait(1s)
+      expect is_stage_in_view(tab, height)
+      tab.tap("Stop")
+      wait(1s)
+    }
+  }
 }
 
 test "nothing that's pressed at random breaks the page" {
