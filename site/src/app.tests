@@ -61,8 +61,9 @@ fn open_strings() -> BrowserTab {
 
 // Scrolls just far enough to bring a control's foot to the foot of the window.
 fn scroll_down_to(tab: BrowserTab, control: Str, height: Int) {
+  tab.scroll_by(css("#stage"), 0.0, -2000.0)
   box = tab.bounding_box(control)
-  tab.scroll_by(control, 0.0, (box.y + box.height - F64(height)).ceil())
+  tab.scroll_by(css("header"), 0.0, max((box.y + box.height - F64(height)).ceil(), 0.0))
 }
 
 // Layout is in fractions of a pixel, and scrolling is in whole ones.
@@ -86,6 +87,35 @@ test "on a phone that's on its side, a show brings the stage into view" {
       wait(1s)
     }
   }
+}
+
+test "however a show starts, the whole stage is in view, and the page moves only if it has to" {
+  set_time_limit(120s)
+  tab = open_strings()
+  var scrolls = 0, stays = 0
+  for (width, height) in [
+    (390, 664), (320, 256), (568, 320), (932, 370), (1024, 500), (1366, 768),
+  ] {
+    tab.resize(width, height)
+    for (start, seen) in [
+      ("Drop them!", "Drop them!"),
+      ("Show me", "Show me"),
+      ("d", "Setlist"),
+      ("d", "Undo"),
+      ("d", css(".shots li:last-child")),
+    ] {
+      scroll_down_to(tab, seen, height)
+      (was_in_view, page_before) = (is_stage_in_view(tab, height), tab.bounding_box(css(".hall")).y)
+      if start == "d" { tab.press("d") } else { tab.tap(start) }
+      wait(1s)
+      expect (width, seen, is_stage_in_view(tab, height)) == (width, seen, true)
+      if was_in_view { expect tab.bounding_box(css(".hall")).y == page_before }
+      if was_in_view { stays += 1 } else { scrolls += 1 }
+      tab.press("escape")
+    }
+  }
+
+  expect scrolls >= 10 and stays >= 10
 }
 
 test "nothing that's pressed at random breaks the page" {
