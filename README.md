@@ -51,6 +51,8 @@ on it drags him, measured from where it landed. A mouse or a pen drags at once.
 A touch on a singer's slider is given up if it becomes a scroll, or is interrupted. His swing, Undo,
 Redo and the choice of singer are then as they were.
 
+However a show starts, the page scrolls just far enough to have the whole stage in view.
+
 These must always hold:
 
 - The arrow keys and L never act on any singer but the one whom the player last chose.
@@ -215,6 +217,7 @@ coach.stet, rig.stet, saved.stet).
   each of six controls.
 - A swipe that scrolls changes no swing, from each kind of control and at four slants. Nor does a
   touch on the stage that stays within 8 px, and one that goes further ends where a mouse would.
+- The whole stage is in view by the end of the count-in, in eight sizes of window.
 - Two tabs that save at the same moment keep each other's work, for every pair of nine ways to change
   a song. slow/two_tabs.mjs races real tabs. Saves in the older layouts load whole.
 - The times of the count-in, the drum, the big chords, the shutter and the singers' notes.

@@ -133,6 +133,7 @@ fn begin(next: Phase, release: Release) {
   @is_solo = not has_had_help
   @clock_ms = -@count_in_ms
   @phase = next
+  Window.scroll_into_view("stage")
 }
 
 // A demonstration's pictures are taken down, so that they can't pass for the player's.
