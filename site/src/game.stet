@@ -133,7 +133,6 @@ fn begin(next: Phase, release: Release) {
   @is_solo = not has_had_help
   @clock_ms = -@count_in_ms
   @phase = next
-  Window.scroll_into_view("stage")
 }
 
 // A demonstration's pictures are taken down, so that they can't pass for the player's.
@@ -146,6 +145,7 @@ pub fn stop() {
 task play {
   run while @is_playing
 
+  Window.scroll_into_view("stage")
   drop_time = Clock.monotonic() + @count_in_ms * 1ms
   while @show is some(playing) and not playing.is_over() {
     // A hidden tab gets no frames, but its show still has to end and be scored.
