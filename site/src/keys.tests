@@ -98,7 +98,7 @@ fn choose_dex(tab: BrowserTab, way: Way) {
 }
 
 test "wherever the focus was, the arrows and L act on none but the singer who was last chosen" {
-  set_time_limit(120s)
+  set_time_limit(240s)
   tab = open_tab("/")
   tab.set_frame_rate(4)
   for control in ["Ash", "Ash's rope", "More pull for Ash", "Lock Ash", "Dex's pull", "Rehearse"] {

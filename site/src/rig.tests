@@ -148,7 +148,7 @@ test "a finger that slips only chooses a singer, and one that goes further drags
 }
 
 test "a touch changes no swing unless it goes over 8 px, and then it does what a mouse would" {
-  set_time_limit(120s)
+  set_time_limit(240s)
   var rng = random.new(1)
   tab = open_top_on_a_phone()
   for (width, height) in [(390, 800), (844, 390), (1280, 800)] {

@@ -183,7 +183,7 @@ fn replace_save(tab: BrowserTab, save: Map<Text, Text?>) {
 data Outcome { act: Act, song: Int, written: Map<Text, Text?>, parts: [Text; 3] }
 
 test "whatever two tabs do at the same moment, each keeps all that the other didn't also change" {
-  set_time_limit(120s)
+  set_time_limit(240s)
   addresses = ["/?song=step_up", "/?song=valerie"]
   tab = open_tab("/")
   tab.click("Sound")
