@@ -49,7 +49,8 @@ A finger on the stage only chooses a singer until it's more than 8 px from where
 on it drags him, measured from where it landed. A mouse or a pen drags at once.
 
 A touch on a singer's slider is given up if it becomes a scroll, or is interrupted. His swing, Undo,
-Redo and the choice of singer are then as they were.
+Redo and the choice of singer are then as they were. A scroll that starts on the waves moves the
+rehearsal, but no swing.
 
 However a show starts, the page scrolls just far enough to have the whole stage in view.
 
@@ -184,8 +185,8 @@ coach.stet, rig.stet, saved.stet).
 
 - **Nothing is proved of what the browser keeps,** and Saving, above, has the ways to lose a score
   there. That a finished show is scored at all, that an entry is written under its key and read back,
-  that the career gets the entries' swings and takes, and that a mark reaches the other tabs, are
-  only tested.
+  that a worse show isn't written over a better, that the career gets the entries' swings and takes,
+  and that a mark reaches the other tabs, are only tested.
 - **That the controls use these rules correctly is mostly only tested.** That includes that a press
   obeys this tab's locks, that nothing else unlocks a singer (Start over, say), that a
   hint uses his part of the goal, and that a show stays solo or not from its drop to its end.
