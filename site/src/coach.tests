@@ -48,6 +48,20 @@ test "the coach speaks of whoever is chosen" {
   expect setting_of(tab, 5) == "2.5 m 25°" and line_in(tab) == "Eli is set. Try Ash."
 }
 
+test "the rings that are picked out follow two singers who trade places" {
+  tab = coached("encore-33")
+  for (name, rings) in [
+    ("Dex", [[421.0, 334.0], [-53.0, 415.0], [286.0, 407.0]]),
+    ("Eli", [[529.0, 291.0], [19.0, 345.0], [338.0, 394.0]]),
+  ] {
+    tab.click(name)
+    expect tab.count(css(".ring.wanted")) == 3
+    for i, ring in rings {
+      expect numbers_in(tab, "[data-flash='{i + 1}'] .wanted", "transform") == ring
+    }
+  }
+}
+
 test "the coach asks nothing of a perfect release, and fades no ring" {
   tab = open_tab("/?song=top")
   rig_all(tab, another_way_to_the_top)

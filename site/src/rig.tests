@@ -50,6 +50,27 @@ test "Start over can be undone and redone" {
   expect setting_of(tab, 5) == "4.6 m 25°" and tab.is_disabled("Redo")
 }
 
+// Reading the desk would move this test to Chromium, where its 2,000 keys take over a minute.
+test "Undo goes back 1,000 steps, and no further" {
+  set_time_limit(120s)
+  tab = open_tab("/")
+  for key in ["2", "down", "1"] { tab.press(key) }
+  for _ in 0..500 {
+    for key in ["left", "right"] { tab.press(key) }
+  }
+
+  for _ in 0..1000 {
+    expect tab.count(css("[aria-label=Undo]:enabled")) == 1
+    tab.press("ctrl+z")
+  }
+
+  expect tab.count(css("[aria-label=Undo]:disabled")) == 1
+
+  // Ash is at 3.0/25, and Benji is still at 3.5/25.
+  expect is_near(drawn_at(tab, "ash"), -366.8, 271.9)
+  expect is_near(drawn_at(tab, "benji"), -267.9, 317.2)
+}
+
 // Cruz opens at (-161, 344).
 test "dragging a singer by his head sets his rope and pull, as one step" {
   tab = open_tab("/")

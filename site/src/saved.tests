@@ -257,6 +257,23 @@ test "a career that was saved under one key loads whole" {
   expect tab.stored(:local, "five-singers.career") == text
 }
 
+test "a song that was helped under one key gets no solo score, and keeps its better take" {
+  tab = open_blank_tab()
+  text = `{"scores":{"step_up":81},"takes":{"step_up":[{"rope":30,"pull":25},`
+    + `{"rope":44,"pull":16},{"rope":39,"pull":27},{"rope":30,"pull":27},{"rope":23,"pull":26}]},`
+    + `"releases":{},"solos":{},"helped":["step_up"]}`
+  tab.store(:local, "five-singers.career", text)
+  tab.visit("/?song=step_up")
+  tab.set_frame_rate(2)
+  tab.click("Drop them!")
+  wait(6s)
+  expect tab.texts(css(".total")) == ["37%"] and not tab.has_text(css(".paper"), "solo show")
+  tab.reload()
+  expect scores_in(tab) == ["81%"]
+  tab.click("Best take")
+  expect swings_in(tab) == "3.0/25 4.4/16 3.9/27 3.0/27 2.3/26"
+}
+
 test "so does one that was saved as entries, whatever an older page writes beside them" {
   tab = open_blank_tab()
   for (name, text) in [
@@ -283,21 +300,34 @@ test "a worse show doesn't replace a better one that its tab hasn't yet heard of
   expect scores_in(tab) == ["81%", "Solo 81%"]
 }
 
+const unsaved_notice = "Your changes couldn't be saved on this device."
+
 test "a player is warned for as long as a change is unsaved, and it's tried again" {
-  warning = "Your changes couldn't be saved on this device."
   tab = open_tab("/")
   for retry in ["More pull for Ash", "Try again"] {
     tab.set_storage_full(true)
     tab.click("More rope for Ash")
     tab.click("Try again")
-    expect tab.is_visible(warning)
+    expect tab.is_visible(unsaved_notice)
     tab.set_storage_full(false)
     tab.click(retry)
-    expect becomes_true(1s, () => not tab.is_visible(warning))
+    expect becomes_true(1s, () => not tab.is_visible(unsaved_notice))
   }
 
   tab.reload()
   expect setting_of(tab, 1) == "3.2 m 26°"
+}
+
+test "a score that couldn't be saved is shown meanwhile, and Try again saves it" {
+  tab = open_tab("/")
+  tab.set_storage_full(true)
+  expect play_first_song(tab) == "37%"
+  expect scores_in(tab) == ["37%", "Solo 37%"] and tab.is_visible(unsaved_notice)
+  tab.set_storage_full(false)
+  tab.click("Try again")
+  expect becomes_true(1s, () => not tab.is_visible(unsaved_notice))
+  tab.reload()
+  expect scores_in(tab) == ["37%", "Solo 37%"]
 }
 
 test "an entry that can't be read is reported once and set aside, and the rest are kept" {

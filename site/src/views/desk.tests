@@ -73,6 +73,12 @@ test "Undo and Redo unlock just those whom they move" {
   expect setting_of(tab, 1) == "3.1 m 25°" and locked_in(tab) == ""
 }
 
+test "Redo leaves a singer locked if it doesn't move him" {
+  tab = open_tab("/")
+  for button in ["More rope for Ash", "Undo", "Lock Benji", "Redo"] { tab.click(button) }
+  expect swings_in(tab) == "3.1/25 3.4/25 3.8/25 4.2/25 4.6/25" and locked_in(tab) == "Benji"
+}
+
 test "locks belong to their tab, and go with a reload or a change of song" {
   (first, second) = (open_tab("/"), open_tab("/"))
   first.click("Lock Ash")

@@ -61,6 +61,15 @@ test "sweeping the sliders learns nothing from the hint button" {
   expect setting_of(tab, 1) == "4.6 m 59°" and is_helped(tab) and tab.is_disabled("Ash is set")
 }
 
+test "the hint button doesn't give away that a singer is on the routine's own setting" {
+  tab = open_tab("/?song=strings")
+  tab.type("Ash's rope", "46")
+  tab.type("Ash's pull", "60")
+  expect tab.is_enabled("Hint for Ash") and not is_helped(tab)
+  tab.click("Hint for Ash")
+  expect setting_of(tab, 1) == "4.6 m 60°" and is_helped(tab) and tab.is_disabled("Ash is set")
+}
+
 test "asking for a hint that isn't needed moves nobody, but is help in every tab" {
   (tab, other) = (open_tab("/"), open_tab("/"))
   tab.click("Cruz")

@@ -1,5 +1,7 @@
 import test_tabs { css, open_tab, wait }
-import ../testing { drawn_at, is_near, numbers_in, point_on_stage, setting_of }
+import ../testing {
+  drawn_at, is_near, numbers_in, point_on_stage, setting_of, swings_in, untouched,
+}
 
 with test_tabs
 
@@ -30,6 +32,15 @@ test "a pose's card goes to its beat, and back again" {
   expect tab.value("Rehearse") == "32" and tab.attribute(css(".shot"), "aria-pressed") == "true"
   tab.click(css(".shot"))
   expect tab.value("Rehearse") == "0"
+}
+
+test "Escape rewinds a rehearsal, and moves no swing" {
+  tab = open_tab("/")
+  tab.click(css(".shot"))
+  expect tab.attribute("Rehearse", "aria-valuetext") == "Bar 2, beat 1"
+  tab.press("escape")
+  expect tab.attribute("Rehearse", "aria-valuetext") == "Bar 1, beat 1"
+  expect tab.attribute(css(".shot"), "aria-pressed") == "false" and swings_in(tab) == untouched
 }
 
 test "pressing a singer in a rehearsal chooses him and rewinds, without moving his swing" {
