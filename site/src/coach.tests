@@ -164,6 +164,17 @@ test "the goal holds still during a slide, whatever another tab does" {
   expect tab.has_text(css(".coach"), "Ash is set.")
 }
 
+test "the goal follows another tab while a slider is held but hasn't moved" {
+  (tab, other) = (coached("step_up"), open_tab("/"))
+  slider = tab.bounding_box("Ash's pull")
+  tab.point_at("Ash's pull", 8.0 + (slider.width - 16.0) * 25.0 / 60.0, slider.height / 2.0)
+  tab.pointer_down()
+  rig_all(other, all_but_ash)
+  other.click("Ash")
+  tab.press("2")
+  expect line_in(tab) == "Benji is set. Try Ash." and tab.is_disabled("Lock Ash")
+}
+
 // The goal has Ash at 4.8/48.
 test "a drag that comes upon another perfect release isn't asked to leave it" {
   tab = coached("step_up")

@@ -357,6 +357,20 @@ test "a player whose save can't be read is told so" {
   expect tab.is_visible(spoiled_notice)
 }
 
+test "a spoiled older save stays where it is, and is reported, until something is saved" {
+  tab = open_blank_tab()
+  tab.store(:local, "five-singers.career", "spoiled")
+  for _ in 0..2 {
+    tab.visit("/")
+    expect tab.is_visible(spoiled_notice) and tab.stored_keys(:local) == ["five-singers.career"]
+  }
+
+  tab.press("down")
+  tab.reload()
+  expect tab.count(css(".toast")) == 0 and tab.stored(:local, "five-singers.career") is none
+  expect tab.stored(:local, "five-singers.career.unread") == "spoiled"
+}
+
 test "whatever is saved, a best score is either shown or said to be lost, and its text is kept" {
   set_time_limit(120s)
   good = `{"scores":{"step_up":99,"halo":70},"releases":{"top":[{"rope":20,"pull":0},`

@@ -140,6 +140,34 @@ test "no padlock can be switched while a slider is held, even where it started" 
   expect locked_in(tab) == "Ash" and tab.is_disabled("Undo")
 }
 
+// README.md has this among its known faults.
+test "Escape puts a slide's singer back and frees the padlocks, but the slide can go on" {
+  tab = open_tab("/")
+  slide_ash_to(tab, 40)
+  tab.pointer_down()
+  tab.press("escape")
+  expect swings_in(tab) == untouched and tab.is_enabled("Lock Ash")
+  for pull in [50, 60] { slide_ash_to(tab, pull) }
+  expect setting_of(tab, 1) == "3.0 m 60°" and tab.is_disabled("Undo") and refuses_to_switch(tab)
+  tab.pointer_up()
+  tab.click("Undo")
+  expect swings_in(tab) == untouched and tab.is_disabled("Undo")
+}
+
+test "a drag and a slide at once are one step, which ends as the first of them is let go" {
+  tab = open_tab("/")
+  slide_ash_to(tab, 40)
+  tab.pointer_down()
+  tab.finger_down(css("#stage"), -161.0, 344.0)
+  tab.finger_move(css("#stage"), -300.0, 400.0)
+  expect tab.is_disabled("Undo")
+  tab.finger_up()
+  expect swings_in(tab) == "3.0/40 3.4/25 5.0/37 4.2/25 4.6/25" and tab.is_enabled("Lock Ash")
+  tab.pointer_up()
+  tab.click("Undo")
+  expect swings_in(tab) == untouched and tab.is_disabled("Undo")
+}
+
 test "a press on a disabled slider, or a show in mid-slide, doesn't jam the padlocks" {
   tab = open_tab("/")
   tab.click("Lock Ash")
