@@ -2,7 +2,9 @@ import icons { Icon }
 import widgets/toasts
 import ./coach
 import ./game
+import ./history
 import ./keys
+import ./padlocks
 import ./rig
 import ./rules/career { Career }
 import ./rules/goal { hinted }
@@ -50,12 +52,12 @@ claim before game.begin(phase, release) {
 }
 
 // Swings are saved only under this tab's locks, and so never move a singer who's locked here.
-claim before saved.set_release(_, _, locks) { locks == rig.locks }
+claim before saved.set_release(_, _, locks) { locks == padlocks.locks }
 
 // Only Undo, Redo, a hint and Best take get past a lock, which they do by opening it.
 claim never uses Locks.open_for except [
-  rig.undo,
-  rig.redo,
+  history.undo,
+  history.redo,
   coach.take_hint,
   tools.restore_best_take,
 ]

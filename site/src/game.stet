@@ -2,6 +2,8 @@
 import router
 import widgets/toasts
 import ./coach
+import ./history
+import ./padlocks
 import ./rig
 import ./rules/band { Release }
 import ./rules/forecast { pictures_for }
@@ -87,8 +89,8 @@ task follow_address {
 
 fn open(next: Song) {
   rig.cancel()
-  rig.forget_history()
-  rig.unlock_all()
+  history.forget()
+  padlocks.open_all()
   coach.turn_off()
   @song = next
   @phase = :rigging

@@ -2,6 +2,8 @@
 import browser
 import widgets/shortcuts { Command, Listener }
 import ./game
+import ./history
+import ./padlocks
 import ./rig
 import ./rules/band { Singer }
 import ./speakers
@@ -49,9 +51,9 @@ pub fn press(event: KeyEvent) {
       move_focus("input[type=range]", singer)
     }
     :nudge(rope, pull) => rig.nudge(rope, pull)
-    :lock => rig.toggle_lock(copy rig.chosen)
-    :undo => rig.undo()
-    :redo => rig.redo()
+    :lock => padlocks.toggle(copy rig.chosen)
+    :undo => history.undo()
+    :redo => history.redo()
     :mute => speakers.toggle()
   }
 }

@@ -1,15 +1,15 @@
 // How the player has set the swings.
 //
 // A drag or a slide changes a draft, which becomes one step for Undo when the gesture ends.
-import extra/undo { History }
-import ./saved
 import ./game
+import ./history
 import ./keys
+import ./padlocks
 import ./rules/band { Release, Singer, Spot, formation_at }
-import ./rules/locks { Locks }
 import ./rules/reach { singer_near, swing_toward }
 import ./rules/songs { opening_release }
 import ./rules/swing { Swing }
+import ./saved
 
 // How many pixels a finger can slip, and still be only tapping.
 const tap_radius = 8.0
@@ -19,33 +19,27 @@ const tap_radius = 8.0
 data Grip { pointer: Int, singer: Singer, offset_x: F64, offset_y: F64, tap: (F64, F64)? }
 
 pub var chosen = Singer.ash
-pub var locks = Locks()
 
 // It has only the singers who've been moved, since another tab may be moving the rest.
-var draft: [Swing?; 5] = [none; 5]
+pub var draft: [Swing?; 5] = [none; 5]
 var grip: Grip? = none
 
 // A slide has no draft before the slider moves, or when it's back where it began.
-var is_holding_slider = false
+pub var is_holding_slider = false
 var chosen_before_slide: Singer? = none
 var before_gesture = opening_release
-var history = History<Release>.new()
-var last_saved: Release? = none
 
-live committed = saved.career.release(game.song)
+pub live committed = saved.career.release(game.song)
 
 // A draft for a locked singer has no effect, whichever control it came from.
-pub live release = @locks.allowed(@committed, with_draft(@committed))
+pub live release = padlocks.locks.allowed(@committed, with_draft(@committed))
 pub live is_dragging = @grip is not none
-live is_in_gesture = @is_dragging or @draft.any(moved => moved is not none)
+pub live is_in_gesture = @is_dragging or @draft.any(moved => moved is not none)
 
 // The swings as the last change left them. Not even another tab moves these during a gesture.
 pub live settled = if @is_in_gesture { @before_gesture } else { @committed }
 
-pub live can_undo = @history.can_undo()
-pub live can_redo = @history.can_redo()
-pub live can_start_over = @locks.allowed(@release, opening_release) != @release
-pub live can_switch_locks = not game.is_playing and not @is_in_gesture and not @is_holding_slider
+pub live can_start_over = padlocks.locks.allowed(@release, opening_release) != @release
 
 fn with_draft(take release: Release) -> Release {
   for i, moved in @draft { release[i] = moved else release[i] }
@@ -59,16 +53,6 @@ pub fn choose(singer: Singer) {
   @chosen_before_slide = none
   keys.move_focus(".strip:not([data-owner={singer.name}]) *", singer)
 }
-
-pub fn toggle_lock(singer: Singer) {
-  claim never uses Storage.set
-  claim if old (game.is_playing or @is_dragging or @is_holding_slider) { @locks == old @locks }
-  claim @draft == old @draft
-
-  if @can_switch_locks { @locks.toggle(singer) }
-}
-
-pub fn unlock_all() { @locks = Locks() }
 
 pub fn adjust(singer: Singer, swing: Swing) {
   if game.is_playing { return }
@@ -85,13 +69,8 @@ pub fn commit() {
   next = copy @release
   cancel()
   if next == @committed { return }
-  @history.record(@committed)
-  save(next)
-}
-
-fn save(release: Release) {
-  @last_saved = release
-  saved.set_release(game.song, release, copy @locks)
+  history.add_step(@committed, next)
+  saved.set_release(game.song, next, copy padlocks.locks)
 }
 
 pub fn cancel() {
@@ -102,7 +81,7 @@ pub fn cancel() {
 
 // A disabled slider hears a press too, but may never hear it end.
 pub fn hold_slider(singer: Singer) {
-  if game.is_playing or @locks.has(singer) { return }
+  if game.is_playing or padlocks.locks.has(singer) { return }
   @is_holding_slider = true
   earlier = copy @chosen
   choose(singer)
@@ -145,34 +124,8 @@ pub fn set_all(swings: Release) {
 // A hint or the best take is no use in part, so it unlocks anyone it moves.
 pub fn unlock_and_set_all(swings: Release) {
   if game.is_playing { return }
-  @locks.open_for(@committed, swings)
+  padlocks.open_for(swings)
   set_all(swings)
-}
-
-pub fn undo() {
-  if game.is_playing { return }
-  commit()
-  var earlier = copy @committed
-  if @history.undo(edit earlier) { retrace(earlier) }
-}
-
-pub fn redo() {
-  if game.is_playing { return }
-  commit()
-  var later = copy @committed
-  if @history.redo(edit later) { retrace(later) }
-}
-
-fn retrace(swings: Release) {
-  @locks.open_for(@committed, swings)
-  save(swings)
-}
-
-pub fn forget_history() { @history.clear() }
-
-// If another tab has changed this song's swings, Undo would erase its work.
-pub fn hear_other_tab() {
-  if @committed != @last_saved { forget_history() }
 }
 
 pub fn is_held_by(pointer: Int) -> Bool { @grip?.pointer == pointer }
@@ -181,7 +134,7 @@ pub fn is_held_by(pointer: Int) -> Bool { @grip?.pointer == pointer }
 pub fn grab(event: PointerEvent, point: Spot) {
   if game.is_playing or (@is_dragging and not is_held_by(event.id)) { return }
   formation = formation_at(@release, game.stage_ms)
-  singer = singer_near(formation, point, @chosen, @locks) else return
+  singer = singer_near(formation, point, @chosen, padlocks.locks) else return
   choose(singer)
 
   // A drag sets where he starts, so in a rehearsal the press only takes the band back there.

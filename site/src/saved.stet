@@ -2,7 +2,7 @@
 import json
 import storage
 import widgets/toasts
-import ./rig
+import ./history
 import ./rules/band { Release, Singer }
 import ./rules/career { Career }
 import ./rules/ledger { Entry, Ledger, key_prefix }
@@ -12,7 +12,10 @@ import ./rules/songs { Song }
 
 // Older pages keep the whole career under one key. This one only reads that, and adds its ledger.
 const older_key = "five-singers.career"
-live older_save = storage.slot(older_key, Career(), on.outside_change: rig.hear_other_tab())
+
+live older_save =
+  storage.slot(older_key, Career(), on.outside_change: history.forget_if_overtaken())
+
 live other_tabs = storage.watch(key_prefix, on.outside_change: hear_other_tab())
 
 data Stored { ledger: Ledger, unreadable_keys: List<Text> }
@@ -41,7 +44,7 @@ fn read_all() -> Stored {
 
 fn hear_other_tab() {
   @stored = read_all()
-  rig.hear_other_tab()
+  history.forget_if_overtaken()
 }
 
 // Takes in the newest entry under a key, which this tab may not have heard of yet.

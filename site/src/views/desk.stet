@@ -2,6 +2,7 @@
 import icons { Icon }
 import ../game
 import ../keys
+import ../padlocks
 import ../rig
 import ../rules/band { Singer }
 import ../rules/swing { furthest_pull, longest_rope, shortest_rope }
@@ -16,7 +17,7 @@ pub view Desk() {
 view Strip(singer: Singer) {
   live swing = rig.release[Int(singer)]
   live is_chosen = rig.chosen == singer
-  live is_locked = rig.locks.has(singer)
+  live is_locked = padlocks.locks.has(singer)
 
   <div
     class="strip"
@@ -60,8 +61,8 @@ view Strip(singer: Singer) {
         class="ghost icon padlock"
         aria-label="Lock {singer.label}"
         aria-pressed={@is_locked}
-        disabled={not rig.can_switch_locks}
-        on.click={rig.toggle_lock(singer)}
+        disabled={not padlocks.can_switch}
+        on.click={padlocks.toggle(singer)}
       >
         <Icon name={if @is_locked { icons.lock } else { icons.lock_open }}/>
       </button>
@@ -78,7 +79,7 @@ view Fader(
   setting: Int,
   on.move: Int,
 ) {
-  live is_locked = rig.locks.has(owner)
+  live is_locked = padlocks.locks.has(owner)
 
   // After a slanting swipe has begun to scroll, the browser goes on sliding until the finger lifts.
   var is_scrolling = false

@@ -1,5 +1,6 @@
 // The stage, as the audience and the camera see it.
 import ../game
+import ../padlocks
 import ../rig
 import ../rules/band { Singer, Spot, spot_at }
 import ../rules/swing { Swing }
@@ -66,7 +67,7 @@ view Band() {
   <g class="band" class.rigging={not game.is_playing and game.rehearsal_tick == 0}>
     for singer in @back_to_front {
       swing = game.release_on_stage[Int(singer)]
-      <g class.waiting={singer != rig.chosen} class.passed-over={rig.locks.has(singer)}>
+      <g class.waiting={singer != rig.chosen} class.passed-over={padlocks.locks.has(singer)}>
         if game.is_playing {
           <Trail singer={singer} swing={swing} ms={game.stage_ms}/>
         }

@@ -2,6 +2,7 @@
 import icons { Icon }
 import ../coach
 import ../game
+import ../history
 import ../rig
 import ../rules/advice { advice_for, all_filled }
 import ../rules/songs { opening_release }
@@ -50,16 +51,16 @@ pub view Tools() {
     <button
       class="ghost small icon"
       aria-label="Undo"
-      disabled={not rig.can_undo}
-      on.click={rig.undo()}
+      disabled={not history.can_undo}
+      on.click={history.undo()}
     >
       <Icon name={icons.undo_2}/>
     </button>
     <button
       class="ghost small icon"
       aria-label="Redo"
-      disabled={not rig.can_redo}
-      on.click={rig.redo()}
+      disabled={not history.can_redo}
+      on.click={history.redo()}
     >
       <Icon name={icons.redo_2}/>
     </button>
