@@ -2,6 +2,7 @@
 import router
 import widgets/toasts
 import ./coach
+import ./gestures
 import ./history
 import ./padlocks
 import ./rig
@@ -88,7 +89,7 @@ task follow_address {
 }
 
 fn open(next: Song) {
-  rig.cancel()
+  gestures.cancel()
   history.forget()
   padlocks.open_all()
   coach.turn_off()

@@ -2,6 +2,7 @@
 import browser
 import widgets/shortcuts { Command, Listener }
 import ./game
+import ./gestures
 import ./history
 import ./padlocks
 import ./rig
@@ -59,7 +60,7 @@ pub fn press(event: KeyEvent) {
 }
 
 fn back_out() {
-  rig.cancel()
+  gestures.cancel()
   game.stop()
   game.rehearse(0)
 }

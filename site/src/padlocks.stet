@@ -1,19 +1,22 @@
 // Which singers are locked in this tab. Locks aren't saved, and aren't steps for Undo.
 import ./game
+import ./gestures
 import ./rig
 import ./rules/band { Release, Singer }
 import ./rules/locks { Locks }
 
 pub var locks = Locks()
-pub live can_switch = not game.is_playing and not rig.is_in_gesture and not rig.is_holding_slider
+pub live can_switch = not game.is_playing and not gestures.current.is_under_way()
 
 pub fn toggle(singer: Singer) {
   claim never uses Storage.set
-  claim if old (game.is_playing or rig.is_dragging or rig.is_holding_slider) {
+  claim if old (game.is_playing
+      or gestures.current.grip is not none
+      or gestures.current.slide is not none) {
     @locks == old @locks
   }
 
-  claim rig.draft == old rig.draft
+  claim gestures.current == old gestures.current
 
   if @can_switch { @locks.toggle(singer) }
 }

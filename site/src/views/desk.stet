@@ -1,11 +1,12 @@
 // The rigger's desk, with a strip of controls for each singer.
 import icons { Icon }
 import ../game
+import ../gestures
 import ../keys
 import ../padlocks
 import ../rig
 import ../rules/band { Singer }
-import ../rules/swing { furthest_pull, longest_rope, shortest_rope }
+import ../rules/gesture { Slider }
 import ./figure { Portrait }
 
 pub view Desk() {
@@ -38,24 +39,8 @@ view Strip(singer: Singer) {
       if @is_locked { <span class="locked"><Icon name={icons.lock}/></span> }
     </button>
     <div class="faders">
-      <Fader
-        owner={singer}
-        name="rope"
-        reading="{@swing.meters().to_fixed(1)} m"
-        low={shortest_rope}
-        high={longest_rope}
-        setting={@swing.rope}
-        on.move={rig.adjust(singer, @swing.nudged(rope: value - @swing.rope))}
-      />
-      <Fader
-        owner={singer}
-        name="pull"
-        reading="{@swing.pull}°"
-        low={0}
-        high={furthest_pull}
-        setting={@swing.pull}
-        on.move={rig.adjust(singer, @swing.nudged(pull: value - @swing.pull))}
-      />
+      <Fader slider={Slider { singer, part: :rope }} reading="{@swing.meters().to_fixed(1)} m"/>
+      <Fader slider={Slider { singer, part: :pull }} reading="{@swing.pull}°"/>
       <p class="period">"Back in " <b>"{@swing.period().to_fixed(2)} s"</b></p>
       <button
         class="ghost icon padlock"
@@ -70,30 +55,21 @@ view Strip(singer: Singer) {
   </div>
 }
 
-view Fader(
-  owner: Singer,
-  name: Str,
-  reading: Str,
-  low: Int,
-  high: Int,
-  setting: Int,
-  on.move: Int,
-) {
-  live is_locked = padlocks.locks.has(owner)
-
-  // After a slanting swipe has begun to scroll, the browser goes on sliding until the finger lifts.
-  var is_scrolling = false
+view Fader(slider: Slider, reading: Str) {
+  live owner = slider.singer
+  live name = slider.part.name
+  live is_locked = padlocks.locks.has(@owner)
+  live setting = slider.setting_in(rig.release)
 
   fn step(change: Int) {
-    on.move(setting + change)
-    rig.commit()
+    rig.set_swing(slider.singer, slider.swing_at(@setting + change, rig.release))
   }
 
   <div class="fader">
-    <span class="caption">{name}</span>
+    <span class="caption">{@name}</span>
     <button
       class="ghost icon"
-      aria-label="Less {name} for {owner.label}"
+      aria-label="Less {@name} for {@owner.label}"
       disabled={@is_locked}
       on.click={step(-1)}
     >
@@ -102,7 +78,7 @@ view Fader(
     <b class="reading">{reading}</b>
     <button
       class="ghost icon"
-      aria-label="More {name} for {owner.label}"
+      aria-label="More {@name} for {@owner.label}"
       disabled={@is_locked}
       on.click={step(1)}
     >
@@ -110,26 +86,20 @@ view Fader(
     </button>
     <input
       type="range"
-      aria-label="{owner.label}'s {name}"
+      aria-label="{@owner.label}'s {@name}"
       aria-valuetext={reading}
-      min={low}
-      max={high}
-      value={setting}
+      min={slider.part.low}
+      max={slider.part.high}
+      value={@setting}
       disabled={@is_locked}
-      on.pointerdown={
-        @is_scrolling = false
-        if event.button == 0 { rig.hold_slider(owner) }
-      }
-      on.pointerup={rig.commit()}
-      on.pointercancel={
-        @is_scrolling = event.touch or event.pen
-        rig.give_up_slide()
-      }
-      on.touchend={@is_scrolling = false}
-      on.touchcancel={@is_scrolling = false}
-      on.input={if not @is_scrolling { on.move(value) }}
+      on.pointerdown={gestures.press_slider(slider, event)}
+      on.input={gestures.slide(slider, value)}
+      on.pointerup={gestures.end_slide(:let_go_on_slider)}
+      on.change={gestures.end_slide(:reported_change)}
+      on.pointercancel={gestures.give_up_slide(slider, event)}
+      on.touchend={gestures.stop_scrolling(slider)}
+      on.touchcancel={gestures.stop_scrolling(slider)}
       on.keydown={keys.keep_arrows(event)}
-      on.change={rig.hear_slider_change()}
     />
   </div>
 }

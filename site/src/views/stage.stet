@@ -1,5 +1,6 @@
 // The stage, as the audience and the camera see it.
 import ../game
+import ../gestures
 import ../padlocks
 import ../rig
 import ../rules/band { Singer, Spot, spot_at }
@@ -26,12 +27,12 @@ pub view Stage() {
       viewBox="{left} {top} {width} {height}"
       role="img"
       aria-label="The stage"
-      class.holding={rig.is_dragging}
+      class.holding={gestures.is_dragging}
       class.locked={game.is_playing}
-      on.pointerdown={if event.button == 0 { rig.grab(event, point_of(event)) }}
-      on.pointermove={rig.drag(event, point_of(event))}
-      on.pointerup={if rig.is_held_by(event.id) { rig.commit() }}
-      on.pointercancel={if rig.is_held_by(event.id) { rig.cancel() }}
+      on.pointerdown={if event.button == 0 { gestures.grab(event, point_of(event)) }}
+      on.pointermove={gestures.drag(event, point_of(event))}
+      on.pointerup={if gestures.is_held_by(event.id) { rig.commit() }}
+      on.pointercancel={if gestures.is_held_by(event.id) { gestures.cancel() }}
     >
       <Backdrop/>
       <Truss/>
