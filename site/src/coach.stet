@@ -1,4 +1,5 @@
 // Help for a player who's stuck, which starts from the swings as he has set them.
+import ./choice
 import ./game
 import ./rig
 import ./rules/band { Release }
@@ -44,7 +45,7 @@ pub fn take_hint() {
   claim saved.mark_helped called
 
   saved.mark_helped(game.song)
-  at = Int(rig.chosen)
+  at = Int(choice.singer)
   var swings = copy rig.release
   swings[at] = hinted(swings[at], @goal[at])
   rig.unlock_and_set_all(swings)

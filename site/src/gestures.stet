@@ -1,5 +1,6 @@
 // Drags and slides, from the browser's events. They change a draft, which the rig commits as one
 // step for Undo when the gesture ends.
+import ./choice
 import ./game
 import ./padlocks
 import ./rig
@@ -17,7 +18,7 @@ pub fn move(singer: Singer, swing: Swing) {
   @current.move(singer, swing, rig.committed)
 
   // A pointer chose its singer when it took hold, and a number may have chosen another since.
-  if not @current.is_held() { rig.choose(singer) }
+  if not @current.is_held() { choice.choose(singer) }
 }
 
 // Lets go of everything, and throws the draft away.
@@ -31,8 +32,8 @@ pub fn is_held_by(pointer: Int) -> Bool { @current.grip?.pointer == pointer }
 pub fn grab(event: PointerEvent, point: Spot) {
   if game.is_playing or (@is_dragging and not is_held_by(event.id)) { return }
   formation = formation_at(rig.release, game.stage_ms)
-  singer = singer_near(formation, point, rig.chosen, padlocks.locks) else return
-  rig.choose(singer)
+  singer = singer_near(formation, point, choice.singer, padlocks.locks) else return
+  choice.choose(singer)
 
   // A drag sets where he starts, so in a rehearsal the press only takes the band back there.
   if game.rehearsal_tick > 0 {
@@ -67,8 +68,8 @@ pub fn press_slider(slider: Slider, event: PointerEvent) {
   if event.button != 0 or game.is_playing or padlocks.locks.has(slider.singer) { return }
 
   // A choice that's made during a slide stands, so the slide's own choice is made before it begins.
-  chosen_before = copy rig.chosen
-  rig.choose(slider.singer)
+  chosen_before = copy choice.singer
+  choice.choose(slider.singer)
   @current.hold_slider(chosen_before)
 }
 
@@ -82,7 +83,7 @@ pub fn give_up_slide(slider: Slider, event: PointerEvent) {
   claim never uses Storage.set
 
   @current.set_scrolling(slider, event.touch or event.pen)
-  if @current.slide?.chosen_before is some(earlier) { rig.choose(earlier) }
+  if @current.slide?.chosen_before is some(earlier) { choice.choose(earlier) }
   cancel()
 }
 

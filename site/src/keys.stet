@@ -1,6 +1,6 @@
 // The keyboard's shortcuts.
-import browser
 import widgets/shortcuts { Command, Listener }
+import ./choice
 import ./game
 import ./gestures
 import ./history
@@ -8,6 +8,7 @@ import ./padlocks
 import ./rig
 import ./rules/band { Singer }
 import ./speakers
+import ./views/desk
 
 pub type Action =
   | drop
@@ -48,11 +49,11 @@ pub fn press(event: KeyEvent) {
     :drop => game.drop_or_stop()
     :back_out => back_out()
     :choose(singer) => {
-      rig.choose(singer)
-      move_focus("input[type=range]", singer)
+      choice.choose(singer)
+      desk.take_focus_from_sliders(singer)
     }
     :nudge(rope, pull) => rig.nudge(rope, pull)
-    :lock => padlocks.toggle(copy rig.chosen)
+    :lock => padlocks.toggle(copy choice.singer)
     :undo => history.undo()
     :redo => history.redo()
     :mute => speakers.toggle()
@@ -63,14 +64,6 @@ fn back_out() {
   gestures.cancel()
   game.stop()
   game.rehearse(0)
-}
-
-// If the focus is on a control that matches, it goes to a singer's face. Window.focus would also
-// scroll there, which could take the stage from under a finger.
-pub fn move_focus(from: Str, to: Singer) {
-  if Window.find(from, "").any(((_, is_focused)) => is_focused) {
-    document.query_selector("[data-owner={to.name}] .name")?.focus(prevent_scroll: true)
-  }
 }
 
 // A slider that has the focus keeps the arrow keys for itself, until a singer's number is pressed.

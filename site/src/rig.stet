@@ -1,15 +1,13 @@
 // How the player has set the swings.
+import ./choice
 import ./game
 import ./gestures
 import ./history
-import ./keys
 import ./padlocks
 import ./rules/band { Release, Singer }
 import ./rules/songs { opening_release }
 import ./rules/swing { Swing }
 import ./saved
-
-pub var chosen = Singer.ash
 
 pub live committed = saved.career.release(game.song)
 
@@ -23,14 +21,6 @@ pub live settled = gestures.current.start else @committed
 
 pub live can_start_over = padlocks.locks.allowed(@release, opening_release) != @release
 
-// If the focus stayed on another singer's controls, his slider would take the arrow keys, and he'd
-// be chosen again on the way back from another tab.
-pub fn choose(singer: Singer) {
-  @chosen = singer
-  gestures.let_choice_stand()
-  keys.move_focus(".strip:not([data-owner={singer.name}]) *", singer)
-}
-
 // Ends any gesture, and keeps what it did.
 pub fn commit() { change_to(copy @release) }
 
@@ -40,7 +30,7 @@ pub fn set_swing(singer: Singer, swing: Swing) {
 }
 
 pub fn nudge(rope: Int, pull: Int) {
-  set_swing(copy @chosen, @release[Int(@chosen)].nudged(rope: rope, pull: pull))
+  set_swing(copy choice.singer, @release[Int(choice.singer)].nudged(rope: rope, pull: pull))
 }
 
 pub fn set_all(swings: Release) {

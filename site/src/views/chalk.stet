@@ -1,8 +1,8 @@
 // The marks that help with rigging: a ring for each place in a pose, and a dot for where the
 // chosen singer will be at each flash.
+import ../choice
 import ../coach
 import ../game
-import ../rig
 import ../rules/band { Singer, Spot }
 import ../rules/picture { Picture, mark_radius }
 import ../rules/routine { Pose }
@@ -22,9 +22,9 @@ pub view Chalk() {
     }
     // The dots come last, so that no ring can cover one.
     for i, picture in game.forecast key i {
-      spot = picture.singers[Int(rig.chosen)]
+      spot = picture.singers[Int(choice.singer)]
       <g class="dot" class.faint={is_out_of_focus(i)} transform="translate({spot.x} {spot.y})">
-        <circle r="17" fill={rig.chosen.color}/>
+        <circle r="17" fill={choice.singer.color}/>
         <text>{i + 1}</text>
       </g>
     }
@@ -37,7 +37,7 @@ fn is_out_of_focus(pose: Int) -> Bool { game.rehearsed_pose is some(other) and o
 fn is_wanted(flash: Int, place: Int) -> Bool {
   coach.is_on
     and coach.target_pictures is some(pictures)
-    and pictures[flash].casting[place] == rig.chosen
+    and pictures[flash].casting[place] == choice.singer
 }
 
 fn is_faded(flash: Int, place: Int) -> Bool {
@@ -69,7 +69,7 @@ view Rings(flash: Int, picture: Picture) {
       if is_wanted(flash, i) {
         <path
           class="halo"
-          stroke={rig.chosen.color}
+          stroke={choice.singer.color}
           d="M 0 -37 A 37 37 0 0 0 0 37 A 37 37 0 0 0 0 -37"
         />
       }

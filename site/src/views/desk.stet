@@ -1,5 +1,7 @@
 // The rigger's desk, with a strip of controls for each singer.
+import browser
 import icons { Icon }
+import ../choice
 import ../game
 import ../gestures
 import ../keys
@@ -10,14 +12,33 @@ import ../rules/gesture { Slider }
 import ./figure { Portrait }
 
 pub view Desk() {
+  // If the focus stayed on another singer's controls, his slider would take the arrow keys, and
+  // he'd be chosen again on the way back from another tab.
+  task follow_choice {
+    restart on choice.singer
+
+    move_focus(".strip:not([data-owner={choice.singer.name}]) *", choice.singer)
+  }
+
   <fieldset class="desk" aria-label="The swings" disabled={game.is_playing}>
     for singer in Singer.all { <Strip singer={singer}/> }
   </fieldset>
 }
 
+// The waves are a slider too, and would also keep the arrow keys.
+pub fn take_focus_from_sliders(singer: Singer) { move_focus("input[type=range]", singer) }
+
+// If the focus is on a control that matches, it goes to a singer's face. Window.focus would also
+// scroll there, which could take the stage from under a finger.
+fn move_focus(from: Str, to: Singer) {
+  if Window.find(from, "").any(((_, is_focused)) => is_focused) {
+    document.query_selector("[data-owner={to.name}] .name")?.focus(prevent_scroll: true)
+  }
+}
+
 view Strip(singer: Singer) {
   live swing = rig.release[Int(singer)]
-  live is_chosen = rig.chosen == singer
+  live is_chosen = choice.singer == singer
   live is_locked = padlocks.locks.has(singer)
 
   <div
@@ -25,14 +46,14 @@ view Strip(singer: Singer) {
     data-owner={singer.name}
     class.chosen={@is_chosen}
     style.--singer={singer.color}
-    on.focusin={rig.choose(singer)}
+    on.focusin={choice.choose(singer)}
   >
     <button
       class="plain name"
       aria-label={singer.label}
       aria-description={if @is_locked { "Locked" } else { none }}
       aria-pressed={@is_chosen}
-      on.click={rig.choose(singer)}
+      on.click={choice.choose(singer)}
     >
       <Portrait singer={singer}/>
       <span><b>{singer.label}</b><small>{singer.billing}</small></span>

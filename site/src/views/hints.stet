@@ -1,22 +1,23 @@
 // Help for a player who's stuck.
 import icons { Icon }
+import ../choice
 import ../coach
 import ../game
 import ../rig
 import ../saved
 
 pub view Hints() {
-  live swing = rig.release[Int(rig.chosen)]
-  live wanted = coach.target.map(goal => goal[Int(rig.chosen)])
+  live swing = rig.release[Int(choice.singer)]
+  live wanted = coach.target.map(goal => goal[Int(choice.singer)])
   live is_needless = coach.is_perfect or @wanted == @swing
   live offer: Text = if @wanted is none {
-    "Hint for {rig.chosen.label}"
+    "Hint for {choice.singer.label}"
   } else if @wanted == @swing {
-    "{rig.chosen.label} is set"
+    "{choice.singer.label} is set"
   } else if @wanted?.rope == @swing.rope {
-    "Hint: {rig.chosen.label}'s pull"
+    "Hint: {choice.singer.label}'s pull"
   } else {
-    "Hint: {rig.chosen.label}'s rope"
+    "Hint: {choice.singer.label}'s rope"
   }
 
   <div class="hints">

@@ -1,4 +1,5 @@
 // The stage, as the audience and the camera see it.
+import ../choice
 import ../game
 import ../gestures
 import ../padlocks
@@ -37,7 +38,7 @@ pub view Stage() {
       <Backdrop/>
       <Truss/>
       if not game.is_playing {
-        <Arc singer={rig.chosen} swing={rig.release[Int(rig.chosen)]}/>
+        <Arc singer={choice.singer} swing={rig.release[Int(choice.singer)]}/>
       }
       if game.is_playing { <NextPose/> }
       <Band/>
@@ -63,12 +64,12 @@ view Band() {
   }
 
   live seconds = F64(game.stage_ms) / 1000.0
-  live back_to_front = Singer.all.sorted_by(singer => singer == rig.chosen)
+  live back_to_front = Singer.all.sorted_by(singer => singer == choice.singer)
 
   <g class="band" class.rigging={not game.is_playing and game.rehearsal_tick == 0}>
     for singer in @back_to_front {
       swing = game.release_on_stage[Int(singer)]
-      <g class.waiting={singer != rig.chosen} class.passed-over={padlocks.locks.has(singer)}>
+      <g class.waiting={singer != choice.singer} class.passed-over={padlocks.locks.has(singer)}>
         if game.is_playing {
           <Trail singer={singer} swing={swing} ms={game.stage_ms}/>
         }

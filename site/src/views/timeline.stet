@@ -1,8 +1,8 @@
 // The song from left to right, with each singer's sway drawn as a wave. It's also a slider, for
 // rehearsing any moment.
+import ../choice
 import ../game
 import ../keys
-import ../rig
 import ../rules/band { Singer, spot_at }
 import ../rules/routine { beats_per_bar }
 import ../rules/swing { Swing }
@@ -59,7 +59,7 @@ view Wave(singer: Singer, swing: Swing) {
 
   <polyline
     class="wave"
-    class.faint={singer != rig.chosen and not game.is_playing}
+    class.faint={singer != choice.singer and not game.is_playing}
     stroke={singer.color}
     points={@points}
   />

@@ -1,5 +1,6 @@
 // The rows between the stage and the desk.
 import icons { Icon }
+import ../choice
 import ../coach
 import ../game
 import ../history
@@ -17,7 +18,7 @@ live advice: Text = if game.phase == :demonstrating {
 } else if game.is_playing {
   "Hold tight, boys."
 } else if coach.is_on and coach.target is some(goal) {
-  advice_for(rig.chosen, rig.release, goal)
+  advice_for(choice.singer, rig.release, goal)
 } else if game.rehearsal_tick > 0 {
   "Rehearsing. Tune the swings from the desk, or press a singer to go back to the start."
 } else if @filled == @marks {
