@@ -67,7 +67,7 @@ claim never uses saved.save except [saved.record, saved.set_release, saved.mark_
 claim never uses Career.record except [Ledger.onto]
 claim never uses Career.set_release except [Ledger.onto]
 
-claim never uses Storage.set except [saved.write_unsaved, saved.set_aside, speakers.toggle]
+claim never uses Storage.set except [saved.write_unsaved, saved.set_aside_spoiled, speakers.toggle]
 
 view Page() {
   <div class="hall dark" on.keydown={keys.press(event)}>

@@ -5,7 +5,7 @@ import widgets/toasts
 import ./history
 import ./rules/band { Release, Singer }
 import ./rules/career { Career }
-import ./rules/ledger { Entry, Ledger, key_prefix }
+import ./rules/ledger { Entry, Ledger, key_for, key_prefix }
 import ./rules/locks { Locks }
 import ./rules/picture { Percent }
 import ./rules/songs { Song }
@@ -18,7 +18,9 @@ live older_save =
 
 live other_tabs = storage.watch(key_prefix, on.outside_change: hear_other_tab())
 
-data Stored { ledger: Ledger, unreadable_keys: List<Text> }
+const set_aside_suffix = ".unread"
+
+data Stored { ledger: Ledger, spoiled_keys: List<Text> }
 
 var stored = read_all()
 
@@ -27,19 +29,25 @@ var unsaved = Ledger()
 
 pub live career = @unsaved.onto(@stored.ledger.onto(@older_save.value))
 
+type Found = nothing | spoiled | entry(Entry)
+
+fn fetch(key: Str) -> Found {
+  text = Storage.get(:local, key) else return :nothing
+  :entry(Entry.parse(key, text) else return :spoiled)
+}
+
 fn read_all() -> Stored {
-  var found = Stored { ledger: Ledger(), unreadable_keys: [] }
+  var all = Stored { ledger: Ledger(), spoiled_keys: [] }
   for key in Storage.keys(:local) {
-    if not key.starts_with(key_prefix) or key.ends_with(".unread") { continue }
-    text = Storage.get(:local, key) else continue
-    if Entry.parse(key, text) is some(entry) {
-      found.ledger.add(entry)
-    } else {
-      found.unreadable_keys.push(key)
+    if not key.starts_with(key_prefix) or key.ends_with(set_aside_suffix) { continue }
+    match fetch(key) {
+      :entry(entry) => all.ledger.add(entry)
+      :spoiled => all.spoiled_keys.push(key)
+      :nothing => {}
     }
   }
 
-  found
+  all
 }
 
 fn hear_other_tab() {
@@ -49,8 +57,7 @@ fn hear_other_tab() {
 
 // Takes in the newest entry under a key, which this tab may not have heard of yet.
 fn catch_up(key: Str) {
-  text = Storage.get(:local, key) else return
-  if Entry.parse(key, text) is some(entry) { @stored.ledger.add(entry) }
+  if fetch(key) is :entry(entry) { @stored.ledger.add(entry) }
 }
 
 // A locked singer keeps his newest saved swing.
@@ -62,7 +69,7 @@ pub fn set_release(song: Song, release: Release, locks: Locks) {
     }
   }
 
-  catch_up(Entry { song, deed: :swings(release) }.key())
+  catch_up(key_for(song, :swings))
   save(Entry { song, deed: :swings(locks.allowed(@career.release(song), release)) })
 }
 
@@ -75,13 +82,7 @@ pub fn mark_helped(song: Song) { save(Entry { song, deed: :help }) }
 fn save(entry: Entry) {
   @unsaved.add(entry)
   write_unsaved()
-  if @older_save.is_unreadable { set_aside(older_key) }
-}
-
-// Keeps a text that can't be read, where it won't be warned of again.
-fn set_aside(key: Str) {
-  text = Storage.get(:local, key) else return
-  if Storage.set(:local, "{key}.unread", text) { _ = Storage.set(:local, key, none) }
+  set_aside_spoiled(:at_a_save)
 }
 
 fn write_unsaved() {
@@ -96,7 +97,7 @@ fn write_unsaved() {
   }
 }
 
-task warn_of_failure {
+task warn_of_unsaved_changes {
   run while not @unsaved.entries.is_empty()
 
   warning = "Your changes couldn't be saved on this device."
@@ -105,19 +106,35 @@ task warn_of_failure {
   }
 }
 
-task warn_of_loss {
+task warn_of_spoiled_older_save {
   run while @older_save.is_unreadable
 
-  toasts.show(
-    "Your saved swings and scores couldn't be read, so you're starting afresh.",
-    kind: :warning,
-    duration: 0s,
-  )
+  warn("Your saved swings and scores couldn't be read, so you're starting afresh.")
 }
 
-task warn_of_unreadable_entries {
-  run while not @stored.unreadable_keys.is_empty()
+task warn_of_spoiled_entries {
+  run while not @stored.spoiled_keys.is_empty()
 
-  toasts.show("Some of your saved swings or scores couldn't be read.", kind: :warning, duration: 0s)
-  for key in @stored.unreadable_keys { set_aside(key) }
+  warn("Some of your saved swings or scores couldn't be read.")
+  set_aside_spoiled(:when_found)
+}
+
+fn warn(message: Str) { toasts.show(message, kind: :warning, duration: 0s) }
+
+type Occasion = when_found | at_a_save
+
+// Moves each text that can't be read to a key where it's kept, and won't be warned of again.
+fn set_aside_spoiled(occasion: Occasion) {
+  keys: List<Text> = match occasion {
+    // An entry can't wait, since the next save could write over it.
+    :when_found => @stored.spoiled_keys
+    // The older save can, since this page never writes one. So a mere visit leaves it for the page
+    // that did, and it's warned of each time, until the player has really started afresh.
+    :at_a_save => if @older_save.is_unreadable { [older_key] } else { [] }
+  }
+
+  for key in keys {
+    text = Storage.get(:local, key) else continue
+    if Storage.set(:local, key + set_aside_suffix, text) { _ = Storage.set(:local, key, none) }
+  }
 }

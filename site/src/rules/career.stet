@@ -44,6 +44,8 @@ pub type Career {
     every id in old @helped { @helped.has(id) }
   }
 
+// Older pages saved a whole career as JSON. That's now only read, since this page saves a ledger's
+// entries instead (ledger.stet). So the fields above have to keep their names.
 pub Career is Json
 
 pub fn Career.new() -> Career {

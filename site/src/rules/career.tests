@@ -28,8 +28,9 @@ test "the take is of the best score, and the latest of those that tie" {
   expect career.best_take(song) == tied and career.best_take(:tour(:top)) is none
 }
 
-// `stet test --thorough` damages this sample.
-test "an old save is read as the career that it was, and written back with nothing lost" {
+// The page only reads a career's JSON. These tests also encode one, to see all that was read, and
+// to stand in for an older page. `stet test --thorough` damages this first sample.
+test "an old save is read as the career that it was, with nothing lost" {
   text = `{"releases":{"encore-42":[{"rope":20,"pull":0},{"rope":34,"pull":25},`
     + `{"rope":38,"pull":25},{"rope":42,"pull":25},{"rope":55,"pull":60}]},"scores":{"halo":85}}`
   career = json.decode<Career>(text)
@@ -39,7 +40,7 @@ test "an old save is read as the career that it was, and written back with nothi
   expect json.encode(career) == text[..text.size - 1] + `,"takes":{},"solos":{},"helped":[]}`
 }
 
-test "a save with a take, a solo score and a mark is read, and written back the same" {
+test "an older save with a take, a solo score and a helped song is read whole" {
   swings = [`{"rope":20,"pull":9}`; 5].join(",")
   text = `{"releases":{},"scores":{"halo":85},"takes":{"halo":[`
     + swings
@@ -53,7 +54,9 @@ test "a save with a take, a solo score and a mark is read, and written back the 
 
 expect json.try_decode<Career>(`{"scores":{"halo":85},"solos":{"halo":86}}`) is none
 
-test "any career comes back from its save" (plays: [(Song, Release, Percent, Bool)]) {
+test "any career that an older page saved is read as it was" (
+  plays: [(Song, Release, Percent, Bool)],
+) {
   var career = Career()
   for (song, release, score, is_solo) in plays {
     career.set_release(song, release)

@@ -15,7 +15,7 @@ pub type Deed = swings(Release) | show(score: Percent, release: Release, is_solo
 pub Deed is Json { is_saved = true }
 
 // These names are in the saved keys, so they can't be changed.
-type Kind = swings | solo_show | helped_show | help
+pub type Kind = swings | solo_show | helped_show | help
 
 table kind_of(deed: Deed) -> Kind {
   :swings(_)         => :swings
@@ -26,7 +26,9 @@ table kind_of(deed: Deed) -> Kind {
 
 pub data Entry { song: Song, deed: Deed }
 
-pub fn Entry.key(self) -> Text { "{key_prefix}{kind_of(@deed).name}.{@song.id()}" }
+pub fn key_for(song: Song, kind: Kind) -> Text { "{key_prefix}{kind.name}.{song.id()}" }
+
+pub fn Entry.key(self) -> Text { key_for(@song, kind_of(@deed)) }
 
 pub proof fn only_entries_of_one_song_and_kind_share_a_key(a: Entry, b: Entry) {
   claim (a.key() == b.key()) == (a.song == b.song and kind_of(a.deed) == kind_of(b.deed))
