@@ -1,7 +1,7 @@
-import test_tabs { BrowserTab, css, open_blank_tab, open_tab, wait }
+import test_tabs { BrowserTab, css, open_blank_tab, open_tab }
 import ./testing {
-  all_but_ash, another_way_to_the_top, drawn_at, is_helped, numbers_in, play_first_song,
-  point_on_stage, rig_all, setting_of, swings_in,
+  all_but_ash, another_way_to_the_top, drawn_at, is_helped, numbers_in, play, point_on_stage,
+  rig_all, setting_of, swings_in,
 }
 
 with test_tabs
@@ -101,7 +101,7 @@ const mark_key = "five-singers.ledger.help.step_up"
 test "a coached show isn't solo, even if the save has been spoiled meanwhile" {
   tab = coached("step_up")
   for key in ["five-singers.career", mark_key] { tab.store(:local, key, "spoiled") }
-  expect play_first_song(tab) == "37%" and tab.count(css(".solo")) == 0
+  expect play(tab).total == "37%" and tab.count(css(".solo")) == 0
 }
 
 test "a song that loses its mark while Coach is on gets it back, and stays lost otherwise" {

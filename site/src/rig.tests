@@ -2,8 +2,8 @@ import random
 import test_tabs { BrowserTab, css, open_blank_tab, open_tab }
 import ./rules/band { Singer }
 import ./testing {
-  all_but_ash, another_way_to_the_top, drawn_at, is_near, locked_in, play_first_song,
-  point_on_stage, rig_all, setting_of, swings_in,
+  all_but_ash, another_way_to_the_top, drawn_at, is_near, locked_in, play, point_on_stage, rig_all,
+  setting_of, swings_in,
 }
 
 with test_tabs
@@ -278,7 +278,7 @@ test "whatever is done in a tab, a singer is either unlocked there or stays wher
   var rng = random.new(1)
   (tab, other) = (open_tab("/"), open_tab("/"))
   rig_all(tab, all_but_ash)
-  _ = play_first_song(tab)
+  _ = play(tab)
   var unlockers = Set<Move>()
   for _ in 0..160 {
     (swings_before, locked_before) = (swings_in(tab).words().list(), locked_in(tab))

@@ -1,9 +1,9 @@
 import json
 import random
-import test_tabs { BrowserTab, becomes_true, css, open_blank_tab, open_tab, wait }
+import test_tabs { BrowserTab, becomes_true, css, open_blank_tab, open_tab }
 import ./rules/band { Singer }
 import ./testing {
-  all_but_ash, is_helped, drawn_at, first_solution, play_first_song, point_on_stage, rig_all,
+  Verdict, all_but_ash, drawn_at, first_solution, is_helped, play, point_on_stage, rig_all,
   setting_of, swings_in, untouched,
 }
 
@@ -70,7 +70,6 @@ test "Undo and Redo retrace this tab's changes, until another tab changes the sa
   set_time_limit(120s)
   var rng = random.new(1)
   (tab, twin, stranger) = (open_tab("/"), open_tab("/"), open_tab("/?song=closer"))
-  twin.set_frame_rate(1)
   var past = List<List<Text>>(), future = List<List<Text>>()
   for _ in 0..80 {
     before = settings_in(tab)
@@ -97,11 +96,7 @@ test "Undo and Redo retrace this tab's changes, until another tab changes the sa
         past.push(before)
       }
       :other_song => stranger.click(step)
-      :other_score => {
-        twin.click("Drop them!")
-        wait(7s)
-        twin.click("Back to the swings")
-      }
+      :other_score => _ = play(twin)
       :same_song => {
         twin.click(step)
         past.clear()
@@ -128,7 +123,7 @@ fn scores_in(tab: BrowserTab) -> List<Text> { tab.texts(css(".song .best, .song 
 // and what the second wrote lands afterward. slow/two_tabs.mjs has the real race.
 test "a show keeps its score if it ends as another tab changes its swings" {
   (tab, other) = (open_tab("/?song=step_up"), open_tab("/?song=halo", browser: "other"))
-  expect play_first_song(tab) == "37%"
+  expect play(tab).total == "37%"
   other.press("left")
   store_all(tab, save_in(other))
   tab.reload()
@@ -140,13 +135,6 @@ test "a show keeps its score if it ends as another tab changes its swings" {
 }
 
 type Act = arrow | start_over | undo | best_take | hint | coach | show_me | solo_show | helped_show
-
-fn play(tab: BrowserTab) {
-  tab.set_frame_rate(1)
-  tab.press("d")
-  wait(10s)
-  tab.click("Back to the swings")
-}
 
 fn perform(tab: BrowserTab, act: Act) {
   match act {
@@ -160,7 +148,7 @@ fn perform(tab: BrowserTab, act: Act) {
     :solo_show => {}
   }
 
-  if act is :solo_show | :helped_show { play(tab) }
+  if act is :solo_show | :helped_show { _ = play(tab) }
 }
 
 // A song's swings, its mark, and its scores with their take.
@@ -189,7 +177,7 @@ test "whatever two tabs do at the same moment, each keeps all that the other did
   tab.click("Sound")
   for i, settings in [all_but_ash, [(44, 50), (47, 52), (52, 58), (44, 37), (36, 45)]] {
     tab.visit(addresses[i])
-    play(tab)
+    _ = play(tab)
     rig_all(tab, settings)
     tab.click("Less pull for Ash")
   }
@@ -264,10 +252,7 @@ test "a song that was helped under one key gets no solo score, and keeps its bet
     + `"releases":{},"solos":{},"helped":["step_up"]}`
   tab.store(:local, "five-singers.career", text)
   tab.visit("/?song=step_up")
-  tab.set_frame_rate(2)
-  tab.click("Drop them!")
-  wait(6s)
-  expect tab.texts(css(".total")) == ["37%"] and not tab.has_text(css(".paper"), "solo show")
+  expect play(tab) == Verdict { total: "37%", is_solo: false }
   tab.reload()
   expect scores_in(tab) == ["81%"]
   tab.click("Best take")
@@ -293,9 +278,9 @@ test "so does one that was saved as entries, whatever an older page writes besid
 test "a worse show doesn't replace a better one that its tab hasn't yet heard of" {
   (tab, other) = (open_tab("/"), open_tab("/", browser: "other"))
   rig_all(other, all_but_ash)
-  expect play_first_song(other) == "81%"
+  expect play(other).total == "81%"
   for key, text in save_in(other) { tab.store(:local, key, text, is_heard: false) }
-  expect play_first_song(tab) == "37%"
+  expect play(tab).total == "37%"
   tab.reload()
   expect scores_in(tab) == ["81%", "Solo 81%"]
 }
@@ -321,7 +306,7 @@ test "a player is warned for as long as a change is unsaved, and it's tried agai
 test "a score that couldn't be saved is shown meanwhile, and Try again saves it" {
   tab = open_tab("/")
   tab.set_storage_full(true)
-  expect play_first_song(tab) == "37%"
+  expect play(tab).total == "37%"
   expect scores_in(tab) == ["37%", "Solo 37%"] and tab.is_visible(unsaved_notice)
   tab.set_storage_full(false)
   tab.click("Try again")

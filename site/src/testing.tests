@@ -1,5 +1,6 @@
 // Helpers for the page tests.
 import test_tabs { BrowserTab, css, wait }
+import ./rules/songs { Song }
 
 // Where a singer is drawn, in centimeters, worked out from his swing's transforms.
 pub fn drawn_at(tab: BrowserTab, singer: Str, inside: Str = "#stage") -> (F64, F64) {
@@ -69,14 +70,34 @@ pub fn rig_all(tab: BrowserTab, settings: [(Int, Int)]) {
   }
 }
 
-// Plays the first song to its end, and closes the paper. It returns the show's score.
-pub fn play_first_song(tab: BrowserTab) -> Text {
+// Lets a show that has been dropped play to its end. That takes a count-in of two beats and then
+// the song, and a second more allows for the slow frames that keep a test quick.
+pub fn wait_for_paper(tab: BrowserTab) {
+  song = Song.from_id(tab.address().cut('=').1 else "") else panic("the address names no song")
+  routine = song.routine()
   tab.set_frame_rate(2)
+  wait(Duration.from_ms(2 * routine.tempo + routine.length_ms()) + 1s)
+}
+
+// Plays a whole show, and leaves its paper open.
+pub fn play_to_paper(tab: BrowserTab) {
   tab.click("Drop them!")
-  wait(6s)
+  wait_for_paper(tab)
+}
+
+pub data Verdict { total: Text, is_solo: Bool }
+
+pub fn close_paper(tab: BrowserTab) -> Verdict {
   total = tab.texts(css(".total")).join("")
+  is_solo = tab.has_text(css(".paper"), "It was a solo show")
   tab.click("Back to the swings")
-  total
+  Verdict { total, is_solo }
+}
+
+// Plays a whole show, and goes back to the swings.
+pub fn play(tab: BrowserTab) -> Verdict {
+  play_to_paper(tab)
+  close_paper(tab)
 }
 
 // The page warns of help just until the song has had some.

@@ -1,36 +1,24 @@
 import test_tabs { BrowserTab, css, open_blank_tab, open_tab, wait }
-import ../testing { all_but_ash, is_helped, rig_all, setting_of, swings_in }
+import ../testing {
+  all_but_ash, close_paper, is_helped, play, rig_all, setting_of, swings_in, wait_for_paper,
+}
 
 with test_tabs
 
 fn scores_in(tab: BrowserTab) -> List<Text> { tab.texts(css(".song .best, .song .solo")) }
 
-// Waits for the paper, and returns whether it calls the show solo.
-fn ends_solo(tab: BrowserTab) -> Bool {
-  tab.set_frame_rate(2)
-  wait(6s)
-  is_solo = tab.has_text(css(".paper"), "It was a solo show")
-  tab.click("Back to the swings")
-  is_solo
-}
-
-fn drops_solo(tab: BrowserTab) -> Bool {
-  tab.click("Drop them!")
-  ends_solo(tab)
-}
-
 test "a solo score stops rising once a hint is taken, even one that's undone" {
   tab = open_tab("/")
-  expect drops_solo(tab) and scores_in(tab) == ["37%", "Solo 37%"]
+  expect play(tab).is_solo and scores_in(tab) == ["37%", "Solo 37%"]
   rig_all(tab, all_but_ash)
-  expect drops_solo(tab) and scores_in(tab) == ["81%", "Solo 81%"]
+  expect play(tab).is_solo and scores_in(tab) == ["81%", "Solo 81%"]
   for button in ["Ash", "Hint for Ash", "Hint: Ash's pull", "Undo", "Undo"] { tab.click(button) }
 
   tab.reload()
   expect setting_of(tab, 1) == "3.0 m 25°" and is_helped(tab)
   tab.type("Ash's rope", "48")
   tab.type("Ash's pull", "48")
-  expect not drops_solo(tab) and scores_in(tab) == ["100%", "Solo 81%"]
+  expect not play(tab).is_solo and scores_in(tab) == ["100%", "Solo 81%"]
   expect tab.count(css(".song .platinum")) == 1
 
   tab.visit("/")
@@ -42,9 +30,9 @@ test "a solo score stops rising once a hint is taken, even one that's undone" {
 test "a worse solo show doesn't lower the solo score" {
   tab = open_tab("/")
   rig_all(tab, all_but_ash)
-  expect drops_solo(tab)
+  expect play(tab).is_solo
   tab.click("Start over")
-  expect drops_solo(tab) and scores_in(tab) == ["81%", "Solo 81%"]
+  expect play(tab).is_solo and scores_in(tab) == ["81%", "Solo 81%"]
 }
 
 test "Show me is help from the moment that it's pressed, in every tab" {
@@ -54,7 +42,7 @@ test "Show me is help from the moment that it's pressed, in every tab" {
   first.click("Show me")
   first.click("Stop")
   expect is_helped(first) and is_helped(second)
-  expect not drops_solo(second) and scores_in(first) == ["37%"]
+  expect not play(second).is_solo and scores_in(first) == ["37%"]
 }
 
 test "a show that was dropped before another tab's hint is solo, and the next ones aren't" {
@@ -63,11 +51,12 @@ test "a show that was dropped before another tab's hint is solo, and the next on
   first.click("Drop them!")
   wait(1s)
   second.click("Hint for Ash")
-  expect ends_solo(first) and scores_in(first) == ["81%", "Solo 81%"]
+  wait_for_paper(first)
+  expect close_paper(first).is_solo and scores_in(first) == ["81%", "Solo 81%"]
   expect setting_of(first, 1) == "4.8 m 25°"
   first.click("Best take")
   expect setting_of(first, 1) == "3.0 m 25°"
-  expect not drops_solo(first) and not drops_solo(second)
+  expect not play(first).is_solo and not play(second).is_solo
 }
 
 test "an old save keeps its best, and gets a take only when that's equaled" {
@@ -76,10 +65,12 @@ test "an old save keeps its best, and gets a take only when that's equaled" {
   tab.visit("/?song=step_up")
   expect tab.count(css(".toast")) == 0 and not is_helped(tab)
   expect scores_in(tab) == ["81%"] and tab.is_disabled("Best take")
-  expect drops_solo(tab) and scores_in(tab) == ["81%", "Solo 37%"] and tab.is_disabled("Best take")
+  expect play(tab).is_solo
+    and scores_in(tab) == ["81%", "Solo 37%"]
+    and tab.is_disabled("Best take")
   rig_all(tab, all_but_ash)
   expect tab.is_disabled("Best take")
-  expect drops_solo(tab) and scores_in(tab) == ["81%", "Solo 81%"]
+  expect play(tab).is_solo and scores_in(tab) == ["81%", "Solo 81%"]
   tab.click("Start over")
   tab.click("Best take")
   expect swings_in(tab) == "3.0/25 4.4/16 3.9/27 3.0/27 2.3/26"
@@ -90,7 +81,7 @@ test "help that couldn't be saved at the time still counts" {
   tab.click("More pull for Eli")
   tab.set_storage_full(true)
   tab.click("Hint for Eli")
-  expect not drops_solo(tab)
+  expect not play(tab).is_solo
   tab.set_storage_full(false)
   tab.click("More pull for Eli")
   tab.reload()

@@ -1,6 +1,7 @@
 import test_tabs { BrowserTab, css, open_blank_tab, open_tab, wait }
 import ../testing {
-  all_but_ash, is_helped, locked_in, point_on_stage, rig_all, setting_of, swings_in, untouched,
+  Verdict, all_but_ash, close_paper, is_helped, locked_in, point_on_stage, rig_all, setting_of,
+  swings_in, untouched, wait_for_paper,
 }
 
 with test_tabs
@@ -49,13 +50,11 @@ test "Start over resets only the others, and a show keeps the locks as they are"
   for padlock in ["Lock Benji", "Lock Eli"] { tab.click(padlock) }
   tab.click("Start over")
   expect swings_in(tab) == "3.0/25 4.4/16 3.8/25 4.2/25 2.3/26" and tab.is_disabled("Start over")
-  tab.set_frame_rate(2)
   tab.click("Drop them!")
   tab.press("l")
   expect tab.count(css(".padlock:disabled")) == 5 and locked_in(tab) == "Benji Eli"
-  wait(6s)
-  expect tab.texts(css(".total")) == ["67%"] and tab.has_text(css(".paper"), "It was a solo show")
-  tab.click("Back to the swings")
+  wait_for_paper(tab)
+  expect close_paper(tab) == Verdict { total: "67%", is_solo: true }
   tab.click("Undo")
   expect swings_in(tab) == "3.0/25 4.4/16 3.9/27 3.0/27 2.3/26" and locked_in(tab) == "Benji Eli"
 }

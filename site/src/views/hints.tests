@@ -1,7 +1,7 @@
 import test_tabs { css, open_tab, wait }
 import ../testing {
-  all_but_ash, another_way_to_the_top, drawn_at, is_helped, is_near, locked_in, play_first_song,
-  rig_all, setting_of, swings_in, untouched,
+  all_but_ash, another_way_to_the_top, drawn_at, is_helped, is_near, locked_in, play, rig_all,
+  setting_of, swings_in, untouched,
 }
 
 with test_tabs
@@ -29,7 +29,7 @@ test "hints move as few singers as they can" {
   expect setting_of(tab, 1) == "4.8 m 25°"
   tab.click("Hint: Ash's pull")
   expect swings_in(tab) == "4.8/48 4.4/16 3.9/27 3.0/27 2.3/26"
-  expect play_first_song(tab) == "100%"
+  expect play(tab).total == "100%"
 }
 
 test "no hint is offered for a perfect release that isn't the routine's own" {
@@ -92,7 +92,7 @@ test "a hint unlocks a singer only if it moves him, so hints still end at 100%" 
   for button in ["Ash", "Hint: Ash's rope"] { tab.click(button) }
   expect setting_of(tab, 1) == "4.8 m 25°" and locked_in(tab) == "Benji"
   for button in ["Lock Ash", "Hint: Ash's pull"] { tab.click(button) }
-  expect locked_in(tab) == "Benji" and play_first_song(tab) == "100%"
+  expect locked_in(tab) == "Benji" and play(tab).total == "100%"
 }
 
 test "taking every hint solves an encore" {
@@ -102,10 +102,7 @@ test "taking every hint solves an encore" {
     while not tab.is_disabled(css("#hint")) { tab.click(css("#hint")) }
   }
 
-  tab.set_frame_rate(2)
-  tab.click("Drop them!")
-  wait(20s)
-  expect tab.texts(css(".total")) == ["100%"]
+  expect play(tab).total == "100%"
 }
 
 test "a demonstration is perfect, and leaves the player's swings and score alone" {

@@ -1,18 +1,12 @@
 // The expected spots come from a separate program, which steps Newton's law.
-import test_tabs { BrowserTab, css, open_tab, wait }
-import ../testing { band_in, has_rings, numbers_in, outline_in, posing_in, rig_all }
+import test_tabs { css, open_tab }
+import ../testing { band_in, has_rings, numbers_in, outline_in, play_to_paper, posing_in, rig_all }
 
 with test_tabs
 
 // These are the outlines of the two poses in "Come a Little Closer".
 const diagonal = "-412,522 -339,472 -220,438 -120,369 -21,329"
 const huddle = "-46,407 26,361 122,414 70,484 -9,490 -46,407"
-
-fn play_through(tab: BrowserTab) {
-  tab.set_frame_rate(2)
-  tab.click("Drop them!")
-  wait(13s)
-}
 
 test "each card asks for its own pose" {
   tab = open_tab("/?song=closer")
@@ -24,7 +18,7 @@ test "each card asks for its own pose" {
 
 test "each card, and each place in the paper, has the photograph of its own beat" {
   tab = open_tab("/?song=closer")
-  play_through(tab)
+  play_to_paper(tab)
   for frame in [".shots li", ".paper figure"] {
     (first, second) = ("{frame}:nth-child(1) .photo", "{frame}:nth-child(2) .photo")
     expect band_in(tab, first) == "-324,288 -251,314 -160,345 -53,383 69,427"
@@ -46,7 +40,7 @@ test "whoever is on a mark strikes the pose, even if he took it from another swi
 
   // Eli is on the fourth place, which the choreographer gave to Dex, so Dex is left the fifth.
   rig_all(tab, [(49, 36), (43, 31), (37, 28), (31, 5), (27, 7)])
-  play_through(tab)
+  play_to_paper(tab)
   expect band_in(tab, ".paper") == "3,425 85,378 171,328 147,309 271,268"
   expect posing_in(tab, ".paper") == "ash benji cruz eli"
   expect has_rings(tab, ".paper", "349,214")
@@ -57,7 +51,7 @@ test "whoever is on a mark strikes the pose, even if he took it from another swi
 
 test "a photograph has room for every place and every singer, however far out he is" {
   tab = open_tab("/?song=closer")
-  play_through(tab)
+  play_to_paper(tab)
 
   // The places reach from -46 to 122 across and 361 to 490 down, and the singers from -219 to 136
   // and 299 to 448. A singer takes up 80 centimeters each way.

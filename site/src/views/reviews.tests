@@ -1,18 +1,12 @@
 // The expected scores and distances come from a separate program, which steps Newton's law.
-import test_tabs { BrowserTab, css, open_tab, wait }
-import ../testing { first_solution, rig_all }
+import test_tabs { css, open_tab, wait }
+import ../testing { first_solution, play_to_paper, rig_all }
 
 with test_tabs
 
-fn play_through(tab: BrowserTab) {
-  tab.set_frame_rate(4)
-  tab.click("Drop them!")
-  wait(12s)
-}
-
 test "a poor show is reported picture by picture" {
   tab = open_tab("/?song=closer")
-  play_through(tab)
+  play_to_paper(tab)
   expect tab.texts(css("figcaption")) == [
     "Rising diagonal, 34%. 0 of 5 on their marks. Eli was 4.9 m out.",
     "Huddle, 42%. 1 of 5 on their marks. Ash was 3.4 m out.",
@@ -27,13 +21,13 @@ test "a poor show is reported picture by picture" {
 test "a middling show goes silver, and one that falls short is told so" {
   tab = open_tab("/?song=closer")
   rig_all(tab, [(55, 53), (34, 25), (38, 25), (42, 25), (46, 25)])
-  play_through(tab)
+  play_to_paper(tab)
   expect tab.texts(css(".total")) == ["52%"] and tab.is_visible("Fans left hanging")
   tab.click("Back to the swings")
 
   // The pictures score 75 and 84, and the half point is dropped.
   rig_all(tab, [(55, 53), (52, 47), (49, 37), (42, 25), (46, 25)])
-  play_through(tab)
+  play_to_paper(tab)
   expect tab.texts(css(".total")) == ["79%"] and tab.is_visible("Band gets into the swing of it")
   expect tab.texts(css(".verdict")) == ["“Come a Little Closer” goes silver. Gold takes 85%."]
 }
@@ -41,7 +35,7 @@ test "a middling show goes silver, and one that falls short is told so" {
 test "a near miss goes gold" {
   tab = open_tab("/?song=closer")
   rig_all(tab, [(55, 53), (52, 47), (49, 37), (44, 37), (40, 41)])
-  play_through(tab)
+  play_to_paper(tab)
   expect tab.texts(css(".total")) == ["97%"] and tab.count(css(".paper .gold")) == 1
   expect tab.texts(css(".verdict")) == ["“Come a Little Closer” goes gold. Platinum takes 100%."]
 }
@@ -49,7 +43,7 @@ test "a near miss goes gold" {
 test "a perfect show goes platinum, and leads to the next song" {
   tab = open_tab("/")
   rig_all(tab, first_solution)
-  play_through(tab)
+  play_to_paper(tab)
   expect tab.texts(css("figcaption")) == ["Rising diagonal, 100%. All five on their marks."]
   expect tab.count(css(".paper .platinum")) == 1
   tab.press("enter")
@@ -59,10 +53,10 @@ test "a perfect show goes platinum, and leads to the next song" {
 test "a worse show doesn't lower the best score" {
   tab = open_tab("/")
   rig_all(tab, [(49, 36), (43, 31), (37, 28), (31, 29), (24, 10)])
-  play_through(tab)
+  play_to_paper(tab)
   tab.click("Back to the swings")
   tab.click("Start over")
-  play_through(tab)
+  play_to_paper(tab)
   expect tab.texts(css(".total")) == ["37%"]
   tab.click("Back to the swings")
   expect tab.texts(css(".song .best")) == ["89%"]
@@ -77,7 +71,7 @@ test "a show that's stopped isn't scored, even after its last flash" {
   tab.click("Stop")
   wait(5s)
   expect tab.count(css(".paper, .best")) == 0
-  play_through(tab)
+  play_to_paper(tab)
   expect tab.count(css(".paper")) == 1 and tab.texts(css(".song .best")) == ["37%"]
 }
 

@@ -1,6 +1,8 @@
 import test_tabs { BrowserTab, css, open_blank_tab, open_tab, wait }
 import ../rules/songs { Song }
-import ../testing { first_solution, point_on_stage, rig_all, setting_of }
+import ../testing {
+  first_solution, play_to_paper, point_on_stage, rig_all, setting_of, wait_for_paper,
+}
 
 with test_tabs
 
@@ -63,8 +65,7 @@ test "the setlist names each song's own poses, and Surprise me picks different e
 test "a later visit picks up after the last disc" {
   tab = open_tab("/")
   rig_all(tab, first_solution)
-  tab.click("Drop them!")
-  wait(5s)
+  play_to_paper(tab)
   tab.visit("/")
   expect tab.address() == "/?song=valerie"
   tab.click("Setlist")
@@ -122,7 +123,7 @@ test "two tabs that play at once each keep their own song's score" {
     tab.click("Drop them!")
   }
 
-  wait(13s)
+  wait_for_paper(second)
   first.reload()
   first.click("Setlist")
   expect first.texts(css(".tracks .best")) == ["37%", "38%"]

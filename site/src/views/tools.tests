@@ -1,5 +1,5 @@
-import test_tabs { open_tab, wait }
-import ../testing { all_but_ash, is_helped, locked_in, play_first_song, rig_all, swings_in }
+import test_tabs { open_tab }
+import ../testing { all_but_ash, is_helped, locked_in, play, rig_all, swings_in, wait_for_paper }
 
 with test_tabs
 
@@ -9,16 +9,16 @@ test "Best take brings back the best score's swings after a reload, as one step 
   tab = open_tab("/")
   rig_all(tab, all_but_ash)
   expect tab.is_disabled("Best take")
-  expect play_first_song(tab) == "81%"
+  expect play(tab).total == "81%"
   tab.click("Start over")
-  expect play_first_song(tab) == "37%"
+  expect play(tab).total == "37%"
   tab.visit("/?song=valerie")
   expect tab.is_disabled("Best take")
   tab.visit("/?song=step_up")
   tab.reload()
   tab.click("Best take")
   expect swings_in(tab) == best and tab.is_disabled("Best take")
-  expect play_first_song(tab) == "81%"
+  expect play(tab).total == "81%"
   tab.click("Undo")
   expect swings_in(tab) == "3.0/25 3.4/25 3.8/25 4.2/25 4.6/25" and tab.is_disabled("Undo")
   expect not is_helped(tab)
@@ -26,7 +26,7 @@ test "Best take brings back the best score's swings after a reload, as one step 
 
 test "Best take is disabled while the band is in the air" {
   tab = open_tab("/")
-  expect play_first_song(tab) == "37%"
+  expect play(tab).total == "37%"
   tab.click("More rope for Ash")
   for start in ["Drop them!", "Show me"] {
     expect not tab.is_disabled("Best take")
@@ -39,10 +39,9 @@ test "Best take is disabled while the band is in the air" {
 test "a take is the swings that were dropped, though another tab has changed them since" {
   (first, second) = (open_tab("/"), open_tab("/"))
   rig_all(first, all_but_ash)
-  first.set_frame_rate(2)
   first.click("Drop them!")
   second.click("Start over")
-  wait(6s)
+  wait_for_paper(first)
   second.click("Best take")
   expect swings_in(second) == best
 }
@@ -50,8 +49,8 @@ test "a take is the swings that were dropped, though another tab has changed the
 test "Best take comes back whole, and unlocks just those whom it moves" {
   tab = open_tab("/")
   rig_all(tab, all_but_ash)
-  expect play_first_song(tab) == "81%"
+  expect play(tab).total == "81%"
   for button in ["Start over", "Lock Ash", "Lock Benji", "Best take"] { tab.click(button) }
   expect swings_in(tab) == best and locked_in(tab) == "Ash"
-  expect play_first_song(tab) == "81%" and not is_helped(tab)
+  expect play(tab).total == "81%" and not is_helped(tab)
 }
