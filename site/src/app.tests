@@ -1,5 +1,5 @@
-import test_tabs { BrowserTab, css, open_blank_tab, open_tab, wait }
-import ./testing { drawn_at, is_near }
+import test_tabs { BrowserTab, css, open_tab, wait }
+import ./testing { drawn_at, is_near, open_on_touch_screen }
 
 with test_tabs
 
@@ -51,14 +51,6 @@ test "on a phone, a face brings up that singer's controls" {
   expect tab.value("Dex's rope") == "43" and not tab.is_visible("Ash's rope")
 }
 
-fn open_strings() -> BrowserTab {
-  tab = open_blank_tab()
-  tab.add_touch_screen()
-  tab.visit("/?song=strings")
-  tab.set_frame_rate(4)
-  tab
-}
-
 // Scrolls just far enough to bring a control's foot to the foot of the window.
 fn scroll_down_to(tab: BrowserTab, control: Str, height: Int) {
   tab.scroll_by(css("#stage"), 0.0, -2000.0)
@@ -74,7 +66,8 @@ fn is_stage_in_view(tab: BrowserTab, height: Int) -> Bool {
 
 // This song's count-in takes a second.
 test "on a phone that's on its side, a show brings the stage into view" {
-  tab = open_strings()
+  tab = open_on_touch_screen("strings")
+  tab.set_frame_rate(4)
   for (width, height) in [(844, 340), (667, 331)] {
     tab.resize(width, height)
     for button in ["Drop them!", "Show me"] {
@@ -91,7 +84,8 @@ test "on a phone that's on its side, a show brings the stage into view" {
 
 test "however a show starts, the whole stage is in view, and the page moves only if it has to" {
   set_time_limit(120s)
-  tab = open_strings()
+  tab = open_on_touch_screen("strings")
+  tab.set_frame_rate(4)
   var scrolls = 0, stays = 0
   for (width, height) in [
     (390, 664), (320, 256), (568, 320), (932, 370), (1024, 500), (1366, 768),

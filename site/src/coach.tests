@@ -1,7 +1,7 @@
-import test_tabs { BrowserTab, css, open_blank_tab, open_tab }
+import test_tabs { BrowserTab, css, open_tab }
 import ./testing {
-  all_but_ash, another_way_to_the_top, drawn_at, is_helped, numbers_in, play, point_on_stage,
-  rig_all, setting_of, swings_in,
+  all_but_ash, another_way_to_the_top, drawn_at, is_helped, numbers_in, open_on_touch_screen, play,
+  point_on_slider, point_on_stage, rig_all, setting_of, swings_in,
 }
 
 with test_tabs
@@ -150,8 +150,7 @@ test "the goal holds still during a drag, and moves when it ends" {
 
 test "the goal holds still during a slide, whatever another tab does" {
   (tab, other) = (coached("step_up"), open_tab("/"))
-  slider = tab.bounding_box("Eli's pull")
-  tab.point_at("Eli's pull", slider.width - 1.0, slider.height / 2.0)
+  point_on_slider(tab, "Eli's pull", 60)
   tab.pointer_down()
   expect line_in(tab) == "Eli needs a shorter rope and less pull."
   other.type("Eli's rope", "20")
@@ -166,8 +165,7 @@ test "the goal holds still during a slide, whatever another tab does" {
 
 test "the goal follows another tab while a slider is held but hasn't moved" {
   (tab, other) = (coached("step_up"), open_tab("/"))
-  slider = tab.bounding_box("Ash's pull")
-  tab.point_at("Ash's pull", 8.0 + (slider.width - 16.0) * 25.0 / 60.0, slider.height / 2.0)
+  point_on_slider(tab, "Ash's pull", 25)
   tab.pointer_down()
   rig_all(other, all_but_ash)
   other.click("Ash")
@@ -189,9 +187,7 @@ test "a drag that comes upon another perfect release isn't asked to leave it" {
 }
 
 test "on a phone, the switch, its words and the stage fit the screen together" {
-  tab = open_blank_tab()
-  tab.add_touch_screen()
-  tab.visit("/?song=strings")
+  tab = open_on_touch_screen("strings")
   tab.tap("Coach")
   for (width, height) in [(320, 568), (390, 664), (568, 320), (667, 375), (844, 390), (915, 412)] {
     tab.resize(width, height)

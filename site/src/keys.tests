@@ -1,5 +1,7 @@
 import test_tabs { BrowserTab, css, open_tab, wait }
-import ./testing { drawn_at, locked_in, point_on_stage, setting_of, swings_in }
+import ./testing {
+  chosen_in, drawn_at, locked_in, point_on_slider, point_on_stage, setting_of, swings_in,
+}
 
 with test_tabs
 
@@ -24,15 +26,11 @@ test "a slider that has the focus moves once, and only itself" {
   expect setting_of(tab, 2) == "3.5 m 25°" and tab.value("Rehearse") == "1"
 }
 
-fn chosen_in(tab: BrowserTab) -> Text { tab.texts(css(".chosen .name b")).join(" ") }
-
 fn slide_ash_to_49(tab: BrowserTab) {
-  slider = tab.bounding_box("Ash's rope")
-  for rope in [30, 49] {
-    x = 8.0 + (slider.width - 16.0) * F64(rope - 20) / 35.0
-    tab.point_at("Ash's rope", x, slider.height / 2.0)
-    if rope == 30 { tab.pointer_down() } else { tab.pointer_up() }
-  }
+  point_on_slider(tab, "Ash's rope", 30)
+  tab.pointer_down()
+  point_on_slider(tab, "Ash's rope", 49)
+  tab.pointer_up()
 }
 
 test "a singer's number takes the arrow keys from a slider, and from the waves" {

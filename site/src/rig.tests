@@ -1,9 +1,9 @@
 import random
-import test_tabs { BrowserTab, css, open_blank_tab, open_tab }
+import test_tabs { BrowserTab, css, open_tab }
 import ./rules/band { Singer }
 import ./testing {
-  all_but_ash, another_way_to_the_top, drawn_at, is_near, locked_in, play, point_on_stage, rig_all,
-  setting_of, swings_in,
+  all_but_ash, another_way_to_the_top, chosen_in, drawn_at, is_near, locked_in,
+  open_on_touch_screen, play, point_on_slider, point_on_stage, rig_all, setting_of, swings_in,
 }
 
 with test_tabs
@@ -80,7 +80,7 @@ test "dragging a singer by his head sets his rope and pull, as one step" {
   point_on_stage(tab, -300.0, 360.0)
   tab.pointer_up()
   point_on_stage(tab, -50.0, 250.0)
-  expect setting_of(tab, 3) == "5.0 m 37°" and tab.texts(css(".chosen .name b")) == ["Cruz"]
+  expect setting_of(tab, 3) == "5.0 m 37°" and chosen_in(tab) == "Cruz"
   tab.click("Undo")
   expect setting_of(tab, 3) == "3.8 m 25°" and tab.is_disabled("Undo")
 }
@@ -99,7 +99,7 @@ test "a press passes over a locked singer, to whoever is within reach behind him
   tab.click("Dex")
   tab.click("Lock Dex")
   drag_down_from(tab, "dex")
-  expect tab.texts(css(".chosen .name b")) == ["Eli"]
+  expect chosen_in(tab) == "Eli"
   expect swings_in(tab) == "4.4/46 2.4/26 4.3/42 2.1/25 3.0/31"
   tab.click("Undo")
   tab.click("Lock Eli")
@@ -111,10 +111,10 @@ test "a right click doesn't pick a singer up" {
   tab = open_tab("/")
   point_on_stage(tab, -161.0, 344.0)
   tab.right_click(css("#stage"))
-  expect tab.texts(css(".chosen .name b")) == ["Ash"]
+  expect chosen_in(tab) == "Ash"
   point_on_stage(tab, -161.0, 344.0)
   tab.pointer_down()
-  expect tab.texts(css(".chosen .name b")) == ["Cruz"]
+  expect chosen_in(tab) == "Cruz"
 }
 
 test "a second finger can't steal a drag, or end it" {
@@ -129,11 +129,10 @@ test "a second finger can't steal a drag, or end it" {
   expect setting_of(tab, 3) == "5.0 m 37°" and setting_of(tab, 5) == "4.6 m 25°"
 }
 
-// Top of the Pile on a phone, scoring 100%, with Ash chosen and nothing to undo.
-fn open_top_on_a_phone() -> BrowserTab {
-  tab = open_blank_tab()
-  tab.add_touch_screen()
-  tab.visit("/?song=top")
+// Top of the Pile on a phone, scoring 100%, with Ash chosen and nothing to undo. It's set on a wide
+// screen, which shows everyone's sliders.
+fn open_solved_top() -> BrowserTab {
+  tab = open_on_touch_screen("top")
   rig_all(tab, another_way_to_the_top)
   tab.resize(390, 800)
   tab.reload()
@@ -153,11 +152,11 @@ fn touch(tab: BrowserTab, singer: Str, path: [(F64, F64)]) {
 }
 
 test "a finger that slips only chooses a singer, and one that goes further drags him" {
-  tab = open_top_on_a_phone()
+  tab = open_solved_top()
   for slip in [2.0, 7.0, 8.0] {
     tab.press("1")
     touch(tab, "eli", [(slip, 0.0)])
-    expect tab.texts(css(".chosen .name b")) == ["Eli"]
+    expect chosen_in(tab) == "Eli"
     expect setting_of(tab, 5) == "3.1 m 52°" and tab.is_disabled("Undo")
   }
 
@@ -171,7 +170,7 @@ test "a finger that slips only chooses a singer, and one that goes further drags
 test "a touch changes no swing unless it goes over 8 px, and then it does what a mouse would" {
   set_time_limit(240s)
   var rng = random.new(1)
-  tab = open_top_on_a_phone()
+  tab = open_solved_top()
   for (width, height) in [(390, 800), (844, 390), (1280, 800)] {
     tab.resize(width, height)
     scale = 1600.0 / tab.bounding_box(css("#stage")).width
@@ -222,13 +221,11 @@ test "an interrupted touch gives up the drag, and the next touch starts afresh" 
 
 test "a slider that's slid away and back doesn't hide or erase another tab's work" {
   (first, second) = (open_tab("/"), open_tab("/"))
-  slider = first.bounding_box("Ash's pull")
-  start = 8.0 + (slider.width - 16.0) * 25.0 / 60.0
-  first.point_at("Ash's pull", start, slider.height / 2.0)
+  point_on_slider(first, "Ash's pull", 25)
   first.pointer_down()
-  first.point_at("Ash's pull", slider.width - 1.0, slider.height / 2.0)
+  point_on_slider(first, "Ash's pull", 60)
   expect setting_of(first, 1) == "3.0 m 60°"
-  first.point_at("Ash's pull", start, slider.height / 2.0)
+  point_on_slider(first, "Ash's pull", 25)
   first.pointer_up()
   expect setting_of(first, 1) == "3.0 m 25°"
 

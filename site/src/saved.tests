@@ -4,7 +4,7 @@ import test_tabs { BrowserTab, becomes_true, css, open_blank_tab, open_tab }
 import ./rules/band { Singer }
 import ./testing {
   Verdict, all_but_ash, drawn_at, first_solution, is_helped, play, point_on_stage, rig_all,
-  setting_of, swings_in, untouched,
+  scores_in, setting_of, swings_in, untouched,
 }
 
 with test_tabs
@@ -116,8 +116,6 @@ fn save_in(tab: BrowserTab) -> Map<Text, Text?> {
 fn store_all(tab: BrowserTab, texts: Map<Text, Text?>) {
   for key, text in texts { tab.store(:local, key, text) }
 }
-
-fn scores_in(tab: BrowserTab) -> List<Text> { tab.texts(css(".song .best, .song .solo")) }
 
 // A tab takes a few milliseconds to hear of another's save. So here each has a browser of its own,
 // and what the second wrote lands afterward. slow/two_tabs.mjs has the real race.

@@ -1,6 +1,15 @@
 // Helpers for the page tests.
-import test_tabs { BrowserTab, css, wait }
+import test_tabs { BrowserTab, css, open_blank_tab, wait }
 import ./rules/songs { Song }
+
+// Each width has a browser of its own, and so starts with nothing saved.
+pub fn open_on_touch_screen(song: Str, width: Int = 1280, height: Int = 800) -> BrowserTab {
+  tab = open_blank_tab(browser: "{width}")
+  tab.add_touch_screen()
+  tab.resize(width, height)
+  tab.visit("/?song={song}")
+  tab
+}
 
 // Where a singer is drawn, in centimeters, worked out from his swing's transforms.
 pub fn drawn_at(tab: BrowserTab, singer: Str, inside: Str = "#stage") -> (F64, F64) {
@@ -57,6 +66,26 @@ pub fn numbers_in(tab: BrowserTab, selector: Str, attribute: Str) -> List<F64> {
 
 pub fn point_on_stage(tab: BrowserTab, x: F64, y: F64) { tab.point_at(css("#stage"), x, y) }
 
+// Chromium keeps the whole of a slider's thumb on its track, so the thumb's middle stops half of
+// this many pixels short of each end.
+const thumb_width = 16.0
+
+// Where the middle of a slider's thumb is at a setting, in pixels from the slider's corner.
+pub fn thumb_at(tab: BrowserTab, slider: Str, setting: Int) -> (F64, F64) {
+  [low, high] = ["min", "max"].filter_map(end => tab.attribute(slider, end)?.to_float())
+    else panic("that isn't a slider")
+  box = tab.bounding_box(slider)
+  share = (F64(setting) - low) / (high - low)
+  (thumb_width / 2.0 + (box.width - thumb_width) * share, box.height / 2.0)
+}
+
+// It aims from the corner of the page, since a disabled slider can't be a target.
+pub fn point_on_slider(tab: BrowserTab, slider: Str, setting: Int, below: F64 = 0.0) {
+  (x, y) = thumb_at(tab, slider, setting)
+  (box, page) = (tab.bounding_box(slider), tab.bounding_box(css(".hall")))
+  tab.point_at(css(".hall"), box.x + x - page.x, box.y + y + below - page.y)
+}
+
 // The desk's readings for one singer, as in "3.0 m 25°". Ash is 1.
 pub fn setting_of(tab: BrowserTab, position: Int) -> Text {
   tab.texts(css(".strip:nth-child({position}) .reading")).join(" ")
@@ -107,6 +136,11 @@ pub fn is_helped(tab: BrowserTab) -> Bool { tab.count(css(".price")) == 0 }
 pub fn swings_in(tab: BrowserTab) -> Text {
   List.filled_by(5, i => setting_of(tab, i + 1).replace(" m ", "/").replace("°", "")).join(" ")
 }
+
+pub fn chosen_in(tab: BrowserTab) -> Text { tab.texts(css(".chosen .name b")).join(" ") }
+
+// The open song's best score and solo score, as in ["81%", "Solo 37%"].
+pub fn scores_in(tab: BrowserTab) -> List<Text> { tab.texts(css(".song .best, .song .solo")) }
 
 // Whose padlocks are on, as in "Benji Eli".
 pub fn locked_in(tab: BrowserTab) -> Text {

@@ -1,11 +1,10 @@
-import test_tabs { BrowserTab, css, open_blank_tab, open_tab, wait }
+import test_tabs { css, open_blank_tab, open_tab, wait }
 import ../testing {
-  all_but_ash, close_paper, is_helped, play, rig_all, setting_of, swings_in, wait_for_paper,
+  all_but_ash, close_paper, is_helped, play, rig_all, scores_in, setting_of, swings_in,
+  wait_for_paper,
 }
 
 with test_tabs
-
-fn scores_in(tab: BrowserTab) -> List<Text> { tab.texts(css(".song .best, .song .solo")) }
 
 test "a solo score stops rising once a hint is taken, even one that's undone" {
   tab = open_tab("/")

@@ -1,7 +1,8 @@
-import test_tabs { BrowserTab, css, open_blank_tab, open_tab, wait }
+import test_tabs { BrowserTab, css, open_tab, wait }
 import ../testing {
-  Verdict, all_but_ash, close_paper, is_helped, locked_in, point_on_stage, rig_all, setting_of,
-  swings_in, untouched, wait_for_paper,
+  Verdict, all_but_ash, chosen_in, close_paper, is_helped, locked_in, open_on_touch_screen,
+  point_on_slider, point_on_stage, rig_all, setting_of, swings_in, thumb_at, untouched,
+  wait_for_paper,
 }
 
 with test_tabs
@@ -27,7 +28,7 @@ test "a locked singer's controls and arrow keys don't move him, but he can be ch
 
   expect tab.is_disabled("Undo") and not is_helped(tab) and tab.stored_keys(:local).is_empty()
   for key in ["1", "2"] { tab.press(key) }
-  expect tab.texts(css(".chosen .name b")) == ["Benji"]
+  expect chosen_in(tab) == "Benji"
   expect tab.attribute(css(".dot circle"), "fill") == "#ffd84d"
   for face in ["Ash", "Benji"] { tab.click(face) }
   for key in ["l", "down"] { tab.press(key) }
@@ -116,24 +117,17 @@ test "no padlock can be switched during a drag" {
   expect locked_in(tab) == "Ash Cruz" and setting_of(tab, 3) == "5.0 m 37°"
 }
 
-// It aims from the corner of the page, since a disabled slider can't be a target.
-fn slide_ash_to(tab: BrowserTab, pull: Int, below: F64 = 0.0) {
-  (slider, page) = (tab.bounding_box("Ash's pull"), tab.bounding_box(css(".hall")))
-  x = slider.x + 8.0 + (slider.width - 16.0) * F64(pull) / 60.0
-  tab.point_at(css(".hall"), x - page.x, slider.y + slider.height / 2.0 + below - page.y)
-}
-
 test "no padlock can be switched while a slider is held, even where it started" {
   tab = open_tab("/")
-  slide_ash_to(tab, 25)
+  point_on_slider(tab, "Ash's pull", 25)
   tab.pointer_down()
   for pull in [25, 60, 25] {
-    slide_ash_to(tab, pull)
+    point_on_slider(tab, "Ash's pull", pull)
     expect setting_of(tab, 1) == "3.0 m {pull}°" and refuses_to_switch(tab)
   }
 
   // It's let go well below the slider, and sends no change.
-  slide_ash_to(tab, 25, below: 25.0)
+  point_on_slider(tab, "Ash's pull", 25, below: 25.0)
   tab.pointer_up()
   tab.press("l")
   expect locked_in(tab) == "Ash" and tab.is_disabled("Undo")
@@ -142,11 +136,11 @@ test "no padlock can be switched while a slider is held, even where it started" 
 // README.md has this among its known faults.
 test "Escape puts a slide's singer back and frees the padlocks, but the slide can go on" {
   tab = open_tab("/")
-  slide_ash_to(tab, 40)
+  point_on_slider(tab, "Ash's pull", 40)
   tab.pointer_down()
   tab.press("escape")
   expect swings_in(tab) == untouched and tab.is_enabled("Lock Ash")
-  for pull in [50, 60] { slide_ash_to(tab, pull) }
+  for pull in [50, 60] { point_on_slider(tab, "Ash's pull", pull) }
   expect setting_of(tab, 1) == "3.0 m 60°" and tab.is_disabled("Undo") and refuses_to_switch(tab)
   tab.pointer_up()
   tab.click("Undo")
@@ -155,7 +149,7 @@ test "Escape puts a slide's singer back and frees the padlocks, but the slide ca
 
 test "a drag and a slide at once are one step, which ends as the first of them is let go" {
   tab = open_tab("/")
-  slide_ash_to(tab, 40)
+  point_on_slider(tab, "Ash's pull", 40)
   tab.pointer_down()
   tab.finger_down(css("#stage"), -161.0, 344.0)
   tab.finger_move(css("#stage"), -300.0, 400.0)
@@ -170,16 +164,16 @@ test "a drag and a slide at once are one step, which ends as the first of them i
 test "a press on a disabled slider, or a show in mid-slide, doesn't jam the padlocks" {
   tab = open_tab("/")
   tab.click("Lock Ash")
-  slide_ash_to(tab, 60)
+  point_on_slider(tab, "Ash's pull", 60)
   tab.pointer_down()
   point_on_stage(tab, 700.0, 0.0)
   tab.pointer_up()
   tab.click("Lock Ash")
-  slide_ash_to(tab, 60)
+  point_on_slider(tab, "Ash's pull", 60)
   tab.pointer_down()
   tab.press("d")
   tab.pointer_up()
-  slide_ash_to(tab, 0)
+  point_on_slider(tab, "Ash's pull", 0)
   tab.pointer_down()
   point_on_stage(tab, 700.0, 0.0)
   tab.pointer_up()
@@ -189,11 +183,9 @@ test "a press on a disabled slider, or a show in mid-slide, doesn't jam the padl
 }
 
 test "a finger's slide holds the padlocks until it ends or is interrupted, and is one step" {
-  tab = open_blank_tab()
-  tab.add_touch_screen()
-  tab.visit("/")
+  tab = open_on_touch_screen("step_up")
   slider = tab.bounding_box("Ash's pull")
-  (start, middle) = (8.0 + (slider.width - 16.0) * 25.0 / 60.0, slider.height / 2.0)
+  (start, middle) = thumb_at(tab, "Ash's pull", 25)
   tab.finger_down("Ash's pull", start, middle)
   expect refuses_to_switch(tab)
   tab.cancel_touch()
@@ -208,18 +200,10 @@ test "a finger's slide holds the padlocks until it ends or is interrupted, and i
   expect swings_in(tab) == untouched and tab.is_disabled("Undo")
 }
 
-fn open_phone(width: Int, height: Int) -> BrowserTab {
-  tab = open_blank_tab(browser: "{width}")
-  tab.add_touch_screen()
-  tab.resize(width, height)
-  tab.visit("/?song=strings")
-  tab
-}
-
 fn scroll_of(tab: BrowserTab) -> F64 { -tab.bounding_box(css(".hall")).y }
 
 test "a swipe from a slider only scrolls, but a slide or a tap sets it" {
-  tab = open_phone(390, 664)
+  tab = open_on_touch_screen("strings", width: 390, height: 664)
   for button in ["More rope for Ash", "Undo"] { tab.tap(button) }
   slider = tab.bounding_box("Ash's pull")
   (right, middle) = (slider.width - 12.0, slider.height / 2.0)
@@ -244,14 +228,14 @@ test "a swipe from a slider only scrolls, but a slide or a tap sets it" {
 fn rigging_in(tab: BrowserTab) -> Text {
   save = tab.stored_keys(:local).map(key => tab.stored(:local, key) else "").join(" ")
   history = "{tab.is_enabled("Undo")} {tab.is_enabled("Redo")}"
-  desk = "{tab.texts(css(".chosen .name b")).join("")} {locked_in(tab)} {swings_in(tab)}"
+  desk = "{chosen_in(tab)} {locked_in(tab)} {swings_in(tab)}"
   "{desk} {tab.value("Ash's pull")} {tab.is_enabled(css(".chosen .padlock"))} {history} {save}"
 }
 
 test "a touch that scrolls changes no swing, whichever control it starts on and however it slants" {
   set_time_limit(240s)
   for (width, height) in [(390, 664), (850, 560)] {
-    tab = open_phone(width, height)
+    tab = open_on_touch_screen("strings", width: width, height: height)
     for button in ["More rope for Ash", "More pull for Ash", "Undo"] {
       tab.tap(button)
       wait(1s)

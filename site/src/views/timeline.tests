@@ -1,6 +1,6 @@
 import test_tabs { css, open_tab, wait }
 import ../testing {
-  drawn_at, is_near, numbers_in, point_on_stage, setting_of, swings_in, untouched,
+  chosen_in, drawn_at, is_near, numbers_in, point_on_stage, setting_of, swings_in, untouched,
 }
 
 with test_tabs
@@ -50,7 +50,7 @@ test "pressing a singer in a rehearsal chooses him and rewinds, without moving h
   tab.pointer_down()
   point_on_stage(tab, 100.0, 300.0)
   tab.pointer_up()
-  expect tab.value("Rehearse") == "0" and tab.texts(css(".chosen .name b")) == ["Eli"]
+  expect tab.value("Rehearse") == "0" and chosen_in(tab) == "Eli"
   expect setting_of(tab, 5) == "4.6 m 25°"
 }
 
