@@ -7,19 +7,19 @@ with test_tabs
 // 3.516 seconds, and the first song's count-in takes 0.92.
 test "the band is counted in, and then dropped together" {
   tab = open_tab("/")
-  expect is_near(drawn_at(tab, "ash"), -366.8, 271.9)
+  expect is_near(drawn_at(tab, :ash), -366.8, 271.9)
   tab.click("Drop them!")
   for count in ["5", "6", "7", "8"] {
     wait(100ms)
     expect tab.texts(css(".count-in")) == [count]
-    expect is_near(drawn_at(tab, "ash"), -366.8, 271.9)
+    expect is_near(drawn_at(tab, :ash), -366.8, 271.9)
     wait(130ms)
   }
 
   wait(1758ms)
   expect tab.count(css(".count-in")) == 0
-  expect is_near(drawn_at(tab, "ash"), -113.2, 271.9)
-  expect is_near(drawn_at(tab, "eli"), 402.0, 430.0, within: 8.0)
+  expect is_near(drawn_at(tab, :ash), -113.2, 271.9)
+  expect is_near(drawn_at(tab, :eli), 402.0, 430.0, within: 8.0)
 }
 
 test "stopping puts the band back at the start" {
@@ -28,7 +28,7 @@ test "stopping puts the band back at the start" {
   wait(2s)
   tab.click("Stop")
   wait(1s)
-  expect is_near(drawn_at(tab, "ash"), -366.8, 271.9) and tab.is_visible("Drop them!")
+  expect is_near(drawn_at(tab, :ash), -366.8, 271.9) and tab.is_visible("Drop them!")
 }
 
 test "the busiest song fits a laptop, and doesn't spill sideways on a phone" {

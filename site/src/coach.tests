@@ -1,7 +1,7 @@
 import test_tabs { BrowserTab, css, open_tab }
 import ./testing {
   all_but_ash, another_way_to_the_top, drawn_at, is_helped, numbers_in, open_on_touch_screen, play,
-  point_on_slider, point_on_stage, rig_all, setting_of, swings_in,
+  point_on_slider, point_on_stage, rig_all, swing_of, swings_in,
 }
 
 with test_tabs
@@ -26,9 +26,9 @@ test "the coach picks out one ring for each flash, and says which way to go" {
   tab.click("Dex")
   expect line_in(tab) == "Dex needs a slightly shorter rope and more pull."
   tab.click("Hint: Dex's rope")
-  expect setting_of(tab, 4) == "3.9 m 25°" and line_in(tab) == "Dex needs more pull."
+  expect swing_of(tab, :dex) == "3.9/25" and line_in(tab) == "Dex needs more pull."
   tab.click("Hint: Dex's pull")
-  expect setting_of(tab, 4) == "3.9 m 50°" and line_in(tab) == "Dex is set. Try Ash."
+  expect swing_of(tab, :dex) == "3.9/50" and line_in(tab) == "Dex is set. Try Ash."
   expect tab.is_disabled("Dex is set") and tab.count(css(".wanted.filled")) == 4
 
   tab.reload()
@@ -45,7 +45,7 @@ test "the coach speaks of whoever is chosen" {
   tab.click("Eli")
   expect line_in(tab) == "Eli needs a shorter rope."
   tab.click("Hint: Eli's rope")
-  expect setting_of(tab, 5) == "2.5 m 25°" and line_in(tab) == "Eli is set. Try Ash."
+  expect swing_of(tab, :eli) == "2.5/25" and line_in(tab) == "Eli is set. Try Ash."
 }
 
 test "the rings that are picked out follow two singers who trade places" {
@@ -133,7 +133,7 @@ fn pull_ash_to(tab: BrowserTab, rope: Int, pull: Int) {
 
 fn grab_ash(tab: BrowserTab) {
   tab.click("Ash")
-  (x, y) = drawn_at(tab, "ash")
+  (x, y) = drawn_at(tab, :ash)
   point_on_stage(tab, x, y)
   tab.pointer_down()
 }

@@ -1,6 +1,6 @@
 import test_tabs { BrowserTab, css, open_tab, wait }
 import ./testing {
-  chosen_in, drawn_at, locked_in, point_on_slider, point_on_stage, setting_of, swings_in,
+  chosen_in, drawn_at, locked_in, point_on_slider, point_on_stage, swing_of, swings_in,
 }
 
 with test_tabs
@@ -8,13 +8,13 @@ with test_tabs
 test "the whole game can be played from the keyboard" {
   tab = open_tab("/")
   for key in ["4", "down", "down", "up", "left", "left", "left", "right"] { tab.press(key) }
-  expect setting_of(tab, 4) == "4.3 m 27°"
+  expect swing_of(tab, :dex) == "4.3/27"
   tab.press("ctrl+z")
-  expect setting_of(tab, 4) == "4.3 m 28°"
+  expect swing_of(tab, :dex) == "4.3/28"
   tab.press("ctrl+shift+z")
   tab.press("d")
   for key in ["down", "ctrl+z"] { tab.press(key) }
-  expect tab.is_visible("Stop") and setting_of(tab, 4) == "4.3 m 27°"
+  expect tab.is_visible("Stop") and swing_of(tab, :dex) == "4.3/27"
   tab.press("escape")
   expect tab.is_visible("Drop them!")
 }
@@ -23,7 +23,7 @@ test "a slider that has the focus moves once, and only itself" {
   tab = open_tab("/")
   tab.press_in("Benji's rope", "right")
   tab.press_in("Rehearse", "right")
-  expect setting_of(tab, 2) == "3.5 m 25°" and tab.value("Rehearse") == "1"
+  expect swing_of(tab, :benji) == "3.5/25" and tab.value("Rehearse") == "1"
 }
 
 fn slide_ash_to_49(tab: BrowserTab) {
@@ -47,9 +47,9 @@ test "a slider keeps the arrow keys until a number is pressed, even its own sing
   tab = open_tab("/")
   slide_ash_to_49(tab)
   tab.press("down")
-  expect setting_of(tab, 1) == "4.8 m 25°"
+  expect swing_of(tab, :ash) == "4.8/25"
   for key in ["1", "down"] { tab.press(key) }
-  expect setting_of(tab, 1) == "4.9 m 25°"
+  expect swing_of(tab, :ash) == "4.9/25"
 }
 
 type Way =
@@ -63,7 +63,7 @@ type Way =
   | finger_on_slider
 
 fn choose_dex(tab: BrowserTab, way: Way) {
-  (x, y) = drawn_at(tab, if way == :number_in_a_drag { "ash" } else { "dex" })
+  (x, y) = drawn_at(tab, if way == :number_in_a_drag { :ash } else { :dex })
   match way {
     :number => tab.press("4")
     :number_in_a_show => for key in ["d", "4", "d"] { tab.press(key) }
@@ -112,7 +112,7 @@ test "wherever the focus was, the arrows and L act on none but the singer who wa
       after = swings_in(tab).words().list()
       expect (control, way, locked_in(tab), chosen_in(tab)) == (control, way, "Dex", "Dex")
       expect after[..3] == before[..3] and after[4] == before[4]
-      if way.name.starts_with("number") { expect setting_of(tab, 4) == "4.3 m 25°" }
+      if way.name.starts_with("number") { expect swing_of(tab, :dex) == "4.3/25" }
       tab.press("l")
       if tab.is_enabled("Start over") { tab.click("Start over") }
       tab.press("escape")
@@ -128,9 +128,9 @@ test "a number in mid-slide leaves the slide whole, as one step" {
   expect tab.is_disabled("Lock Dex")
   tab.point_at("Ash's pull", 900.0, 12.0)
   tab.pointer_up()
-  expect setting_of(tab, 1) == "3.0 m 60°"
+  expect swing_of(tab, :ash) == "3.0/60"
   tab.click("Undo")
-  expect setting_of(tab, 1) == "3.0 m 25°" and tab.is_disabled("Undo")
+  expect swing_of(tab, :ash) == "3.0/25" and tab.is_disabled("Undo")
 }
 
 test "a slide still ends, and is saved, if a number has hidden its slider" {
@@ -143,7 +143,7 @@ test "a slide still ends, and is saved, if a number has hidden its slider" {
   tab.pointer_up()
   expect tab.is_enabled("Lock Dex")
   tab.reload()
-  expect setting_of(tab, 1) == "3.0 m 0°"
+  expect swing_of(tab, :ash) == "3.0/0"
 }
 
 test "Escape gives up a drag" {
@@ -151,11 +151,11 @@ test "Escape gives up a drag" {
   point_on_stage(tab, -161.0, 344.0)
   tab.pointer_down()
   point_on_stage(tab, -300.0, 400.0)
-  expect setting_of(tab, 3) == "5.0 m 37°"
+  expect swing_of(tab, :cruz) == "5.0/37"
   tab.press("escape")
   point_on_stage(tab, -200.0, 400.0)
   tab.pointer_up()
-  expect setting_of(tab, 3) == "3.8 m 25°" and tab.is_disabled("Undo")
+  expect swing_of(tab, :cruz) == "3.8/25" and tab.is_disabled("Undo")
 }
 
 test "a drop in the middle of a drag uses the swing as it's held, and ends the drag" {
@@ -168,7 +168,7 @@ test "a drop in the middle of a drag uses the swing as it's held, and ends the d
   tab.press("d")
   point_on_stage(tab, -100.0, 250.0)
   tab.pointer_up()
-  expect setting_of(tab, 3) == "5.0 m 37°"
+  expect swing_of(tab, :cruz) == "5.0/37"
 }
 
 test "the help gives the discs and the keys, which do nothing behind it" {
@@ -197,9 +197,9 @@ test "the keys still work when a show has disabled the control that had the focu
 test "Redo does nothing while the band is in the air" {
   tab = open_tab("/")
   for key in ["down", "ctrl+z", "d", "ctrl+shift+z", "d"] { tab.press(key) }
-  expect setting_of(tab, 1) == "3.0 m 25°"
+  expect swing_of(tab, :ash) == "3.0/25"
   tab.press("ctrl+shift+z")
-  expect setting_of(tab, 1) == "3.1 m 25°"
+  expect swing_of(tab, :ash) == "3.1/25"
 }
 
 test "holding a key repeats a nudge, but not the drop or the sound's switch" {
@@ -210,6 +210,6 @@ test "holding a key repeats a nudge, but not the drop or the sound's switch" {
     tab.key_up(key)
   }
 
-  expect setting_of(tab, 1) == "3.2 m 25°" and tab.is_visible("Stop")
+  expect swing_of(tab, :ash) == "3.2/25" and tab.is_visible("Stop")
   expect tab.attribute("Sound", "aria-pressed") == "false"
 }

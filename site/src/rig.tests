@@ -3,7 +3,7 @@ import test_tabs { BrowserTab, css, open_tab }
 import ./rules/band { Singer }
 import ./testing {
   all_but_ash, another_way_to_the_top, chosen_in, drawn_at, is_near, locked_in,
-  open_on_touch_screen, play, point_on_slider, point_on_stage, rig_all, setting_of, swings_in,
+  open_on_touch_screen, play, point_on_slider, point_on_stage, rig_all, swing_of, swings_in,
 }
 
 with test_tabs
@@ -12,9 +12,8 @@ test "the sliders move one singer, and show his period" {
   tab = open_tab("/")
   tab.type("Cruz's rope", "40")
   tab.type("Cruz's pull", "30")
-  expect tab.texts(css(".reading"))
-    == ["3.0 m", "25°", "3.4 m", "25°", "4.0 m", "30°", "4.2 m", "25°", "4.6 m", "25°"]
-  expect is_near(drawn_at(tab, "cruz"), -200.0, 346.4)
+  expect swings_in(tab) == "3.0/25 3.4/25 4.0/30 4.2/25 4.6/25"
+  expect is_near(drawn_at(tab, :cruz), -200.0, 346.4)
   expect tab.texts(css(".chosen .period")) == ["Back in 4.08 s"]
   tab.type("Cruz's pull", "60")
   expect tab.texts(css(".chosen .period")) == ["Back in 4.31 s"]
@@ -24,18 +23,17 @@ test "the steppers go one notch, and stop at the limits" {
   tab = open_tab("/")
   tab.click("More rope for Ash")
   tab.click("Less pull for Ash")
-  expect setting_of(tab, 1) == "3.1 m 24°"
+  expect swing_of(tab, :ash) == "3.1/24"
   tab.type("Ash's rope", "55")
   tab.click("More rope for Ash")
-  expect setting_of(tab, 1) == "5.5 m 24°"
+  expect swing_of(tab, :ash) == "5.5/24"
 }
 
 // A routine may come from any setting, so one that can't be reached could make a song unplayable.
 test "the sliders reach every rope and pull" {
   tab = open_tab("/")
   rig_all(tab, [(20, 0), (55, 60), (20, 60), (55, 0), (21, 1)])
-  expect tab.texts(css(".reading"))
-    == ["2.0 m", "0°", "5.5 m", "60°", "2.0 m", "60°", "5.5 m", "0°", "2.1 m", "1°"]
+  expect swings_in(tab) == "2.0/0 5.5/60 2.0/60 5.5/0 2.1/1"
 }
 
 test "Start over can be undone and redone" {
@@ -43,11 +41,11 @@ test "Start over can be undone and redone" {
   expect tab.is_disabled("Undo") and tab.is_disabled("Start over")
   tab.click("More rope for Eli")
   tab.click("Start over")
-  expect setting_of(tab, 5) == "4.6 m 25°"
+  expect swing_of(tab, :eli) == "4.6/25"
   tab.click("Undo")
-  expect setting_of(tab, 5) == "4.7 m 25°"
+  expect swing_of(tab, :eli) == "4.7/25"
   tab.click("Redo")
-  expect setting_of(tab, 5) == "4.6 m 25°" and tab.is_disabled("Redo")
+  expect swing_of(tab, :eli) == "4.6/25" and tab.is_disabled("Redo")
 }
 
 // Reading the desk would move this test to Chromium, where its 2,000 keys take over a minute.
@@ -67,8 +65,8 @@ test "Undo goes back 1,000 steps, and no further" {
   expect tab.count(css("[aria-label=Undo]:disabled")) == 1
 
   // Ash is at 3.0/25, and Benji is still at 3.5/25.
-  expect is_near(drawn_at(tab, "ash"), -366.8, 271.9)
-  expect is_near(drawn_at(tab, "benji"), -267.9, 317.2)
+  expect is_near(drawn_at(tab, :ash), -366.8, 271.9)
+  expect is_near(drawn_at(tab, :benji), -267.9, 317.2)
 }
 
 // Cruz opens at (-161, 344).
@@ -80,12 +78,12 @@ test "dragging a singer by his head sets his rope and pull, as one step" {
   point_on_stage(tab, -300.0, 360.0)
   tab.pointer_up()
   point_on_stage(tab, -50.0, 250.0)
-  expect setting_of(tab, 3) == "5.0 m 37°" and chosen_in(tab) == "Cruz"
+  expect swing_of(tab, :cruz) == "5.0/37" and chosen_in(tab) == "Cruz"
   tab.click("Undo")
-  expect setting_of(tab, 3) == "3.8 m 25°" and tab.is_disabled("Undo")
+  expect swing_of(tab, :cruz) == "3.8/25" and tab.is_disabled("Undo")
 }
 
-fn drag_down_from(tab: BrowserTab, singer: Str) {
+fn drag_down_from(tab: BrowserTab, singer: Singer) {
   (x, y) = drawn_at(tab, singer)
   point_on_stage(tab, x, y)
   tab.pointer_down()
@@ -98,12 +96,12 @@ test "a press passes over a locked singer, to whoever is within reach behind him
   rig_all(tab, [(44, 46), (24, 26), (43, 42), (21, 25), (26, 37)])
   tab.click("Dex")
   tab.click("Lock Dex")
-  drag_down_from(tab, "dex")
+  drag_down_from(tab, :dex)
   expect chosen_in(tab) == "Eli"
   expect swings_in(tab) == "4.4/46 2.4/26 4.3/42 2.1/25 3.0/31"
   tab.click("Undo")
   tab.click("Lock Eli")
-  drag_down_from(tab, "dex")
+  drag_down_from(tab, :dex)
   expect swings_in(tab) == "4.4/46 2.4/26 4.3/42 2.1/25 2.6/37" and tab.is_enabled("Redo")
 }
 
@@ -126,7 +124,7 @@ test "a second finger can't steal a drag, or end it" {
   tab.finger_up(finger: 2)
   tab.finger_move(stage, -300.0, 400.0)
   tab.finger_up()
-  expect setting_of(tab, 3) == "5.0 m 37°" and setting_of(tab, 5) == "4.6 m 25°"
+  expect swing_of(tab, :cruz) == "5.0/37" and swing_of(tab, :eli) == "4.6/25"
 }
 
 // Top of the Pile on a phone, scoring 100%, with Ash chosen and nothing to undo. It's set on a wide
@@ -140,7 +138,7 @@ fn open_solved_top() -> BrowserTab {
 }
 
 // Lands a finger on a singer's chest, and lifts it after a path that's in pixels from there.
-fn touch(tab: BrowserTab, singer: Str, path: [(F64, F64)]) {
+fn touch(tab: BrowserTab, singer: Singer, path: [(F64, F64)]) {
   (x, y) = drawn_at(tab, singer)
   scale = 1600.0 / tab.bounding_box(css("#stage")).width
   tab.finger_down(css("#stage"), x, y)
@@ -155,16 +153,16 @@ test "a finger that slips only chooses a singer, and one that goes further drags
   tab = open_solved_top()
   for slip in [2.0, 7.0, 8.0] {
     tab.press("1")
-    touch(tab, "eli", [(slip, 0.0)])
+    touch(tab, :eli, [(slip, 0.0)])
     expect chosen_in(tab) == "Eli"
-    expect setting_of(tab, 5) == "3.1 m 52°" and tab.is_disabled("Undo")
+    expect swing_of(tab, :eli) == "3.1/52" and tab.is_disabled("Undo")
   }
 
-  touch(tab, "eli", [(20.0, 0.0)])
-  expect setting_of(tab, 5) == "2.5 m 40°"
+  touch(tab, :eli, [(20.0, 0.0)])
+  expect swing_of(tab, :eli) == "2.5/40"
   tab.tap("Undo")
-  touch(tab, "eli", [(20.0, 0.0), (2.0, 0.0)])
-  expect setting_of(tab, 5) == "3.0 m 51°"
+  touch(tab, :eli, [(20.0, 0.0), (2.0, 0.0)])
+  expect swing_of(tab, :eli) == "3.0/51"
 }
 
 test "a touch changes no swing unless it goes over 8 px, and then it does what a mouse would" {
@@ -184,7 +182,7 @@ test "a touch changes no swing unless it goes over 8 px, and then it does what a
 
         tab.press("{i + 1}")
         before = swings_in(tab)
-        touch(tab, singer.name, path)
+        touch(tab, singer, path)
         by_finger = swings_in(tab)
         if furthest < 8.0 {
           expect by_finger == before and tab.is_disabled("Undo")
@@ -192,7 +190,7 @@ test "a touch changes no swing unless it goes over 8 px, and then it does what a
         }
 
         tab.press("ctrl+z")
-        (x, y) = drawn_at(tab, singer.name)
+        (x, y) = drawn_at(tab, singer)
         point_on_stage(tab, x, y)
         tab.pointer_down()
         point_on_stage(tab, x + path[2].0 * scale, y + path[2].1 * scale)
@@ -209,14 +207,14 @@ test "an interrupted touch gives up the drag, and the next touch starts afresh" 
   stage = css("#stage")
   tab.finger_down(stage, -161.0, 344.0)
   tab.finger_move(stage, -300.0, 400.0)
-  expect setting_of(tab, 3) == "5.0 m 37°"
+  expect swing_of(tab, :cruz) == "5.0/37"
   tab.cancel_touch()
-  expect setting_of(tab, 3) == "3.8 m 25°" and tab.is_disabled("Undo")
+  expect swing_of(tab, :cruz) == "3.8/25" and tab.is_disabled("Undo")
   tab.finger_down(stage, -161.0, 344.0, finger: 2)
   tab.finger_move(stage, -200.0, 346.0, finger: 2)
   tab.finger_up(finger: 2)
   tab.reload()
-  expect setting_of(tab, 3) == "4.0 m 30°"
+  expect swing_of(tab, :cruz) == "4.0/30"
 }
 
 test "a slider that's slid away and back doesn't hide or erase another tab's work" {
@@ -224,15 +222,15 @@ test "a slider that's slid away and back doesn't hide or erase another tab's wor
   point_on_slider(first, "Ash's pull", 25)
   first.pointer_down()
   point_on_slider(first, "Ash's pull", 60)
-  expect setting_of(first, 1) == "3.0 m 60°"
+  expect swing_of(first, :ash) == "3.0/60"
   point_on_slider(first, "Ash's pull", 25)
   first.pointer_up()
-  expect setting_of(first, 1) == "3.0 m 25°"
+  expect swing_of(first, :ash) == "3.0/25"
 
   second.click("More rope for Eli")
   first.click("More rope for Benji")
   for tab in [first, second] {
-    expect setting_of(tab, 2) == "3.5 m 25°" and setting_of(tab, 5) == "4.7 m 25°"
+    expect swing_of(tab, :benji) == "3.5/25" and swing_of(tab, :eli) == "4.7/25"
   }
 }
 
@@ -242,10 +240,10 @@ test "a drag doesn't hide or erase what another tab does to another singer" {
   first.pointer_down()
   point_on_stage(first, -300.0, 400.0)
   second.click("More rope for Eli")
-  expect setting_of(first, 5) == "4.7 m 25°"
+  expect swing_of(first, :eli) == "4.7/25"
   first.pointer_up()
   for tab in [first, second] {
-    expect setting_of(tab, 3) == "5.0 m 37°" and setting_of(tab, 5) == "4.7 m 25°"
+    expect swing_of(tab, :cruz) == "5.0/37" and swing_of(tab, :eli) == "4.7/25"
   }
 }
 
@@ -258,7 +256,7 @@ test "nothing can be changed while the band is in the air" {
   point_on_stage(tab, -300.0, 400.0)
   tab.pointer_up()
   tab.click("Stop")
-  expect setting_of(tab, 3) == "3.8 m 25°"
+  expect swing_of(tab, :cruz) == "3.8/25"
 }
 
 type Move = lock | nudge | drag | start_over | undo | redo | hint | best_take | other_tab
@@ -285,7 +283,7 @@ test "whatever is done in a tab, a singer is either unlocked there or stays wher
     match move {
       :lock => tab.press("l")
       :nudge => tab.press(["up", "down", "left", "right"][rng.below(4)])
-      :drag => drag_down_from(tab, singer.name)
+      :drag => drag_down_from(tab, singer)
       :other_tab => other.click("More pull for {singer.label}")
       else => {
         button: Text = if move == :hint { css("#hint") } else { button_for(move) }

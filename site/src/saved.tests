@@ -4,12 +4,10 @@ import test_tabs { BrowserTab, becomes_true, css, open_blank_tab, open_tab }
 import ./rules/band { Singer }
 import ./testing {
   Verdict, all_but_ash, drawn_at, first_solution, is_helped, play, point_on_stage, rig_all,
-  scores_in, setting_of, swings_in, untouched,
+  scores_in, swing_of, swings_in, untouched,
 }
 
 with test_tabs
-
-fn settings_in(tab: BrowserTab) -> List<Text> { List.filled_by(5, i => setting_of(tab, i + 1)) }
 
 type Hold = drag | rope_slider | pull_slider
 
@@ -17,7 +15,7 @@ type Hold = drag | rope_slider | pull_slider
 fn hold(tab: BrowserTab, singer: Singer, how: Hold, far: F64) {
   tab.click(singer.label)
   if how == :drag {
-    (x, y) = drawn_at(tab, singer.name)
+    (x, y) = drawn_at(tab, singer)
     point_on_stage(tab, x, y)
     tab.pointer_down()
     point_on_stage(tab, F64(singer.hook) - 250.0 * far, 200.0 + 250.0 * far)
@@ -37,19 +35,19 @@ test "a gesture in one tab changes only its own singer, however it ends" {
     for last_key in ["none", "d", "escape"] {
       held = rng.below(5)
       moved = Singer.all[(held + 1 + rng.below(4)) % 5]
-      at_first = setting_of(holder, held + 1)
+      at_first = swing_of(holder, Singer.all[held])
       hold(holder, Singer.all[held], how, 0.1 + 0.8 * rng.float())
-      as_held = setting_of(holder, held + 1)
+      as_held = swing_of(holder, Singer.all[held])
       hold(other, moved, Hold.all[rng.below(3)], 0.1 + 0.8 * rng.float())
       other.pointer_up()
-      var wanted = settings_in(other)
+      var wanted = swings_in(other).words().list()
       wanted[held] = if last_key == "escape" { at_first } else { as_held }
 
       if last_key != "none" { holder.press(last_key) }
       holder.pointer_up()
       if last_key == "d" { holder.click("Stop") }
       expect as_held != at_first
-      expect settings_in(holder) == wanted and settings_in(other) == wanted
+      expect swings_in(holder) == wanted.join(" ") and swings_in(other) == wanted.join(" ")
     }
   }
 }
@@ -70,9 +68,9 @@ test "Undo and Redo retrace this tab's changes, until another tab changes the sa
   set_time_limit(120s)
   var rng = random.new(1)
   (tab, twin, stranger) = (open_tab("/"), open_tab("/"), open_tab("/?song=closer"))
-  var past = List<List<Text>>(), future = List<List<Text>>()
+  var past = List<Text>(), future = List<Text>()
   for _ in 0..80 {
-    before = settings_in(tab)
+    before = swings_in(tab)
     step = "More pull for {Singer.all[rng.below(5)].label}"
     move = if rng.chance(0.3) { Move.step } else { Move.all[rng.below(Move.all.size)] }
     match move {
@@ -86,13 +84,13 @@ test "Undo and Redo retrace this tab's changes, until another tab changes the sa
       :undo => {
         wanted = past.pop() else continue
         tab.click("Undo")
-        expect settings_in(tab) == wanted
+        expect swings_in(tab) == wanted
         future.push(before)
       }
       :redo => {
         wanted = future.pop() else continue
         tab.click("Redo")
-        expect settings_in(tab) == wanted
+        expect swings_in(tab) == wanted
         past.push(before)
       }
       :other_song => stranger.click(step)
@@ -220,10 +218,10 @@ fn saved_swings(ash_rope: Int) -> Text {
 
 fn expect_the_saved_career(tab: BrowserTab) {
   tab.visit("/?song=strings")
-  expect is_helped(tab) and setting_of(tab, 1) == "4.6 m 25°"
+  expect is_helped(tab) and swing_of(tab, :ash) == "4.6/25"
   tab.visit("/?song=step_up")
   expect tab.count(css(".toast")) == 0 and not is_helped(tab)
-  expect setting_of(tab, 1) == "3.1 m 25°" and scores_in(tab) == ["37%", "Solo 37%"]
+  expect swing_of(tab, :ash) == "3.1/25" and scores_in(tab) == ["37%", "Solo 37%"]
   tab.click("Best take")
   tab.reload()
   expect swings_in(tab) == untouched and scores_in(tab) == ["37%", "Solo 37%"]
@@ -298,7 +296,7 @@ test "a player is warned for as long as a change is unsaved, and it's tried agai
   }
 
   tab.reload()
-  expect setting_of(tab, 1) == "3.2 m 26°"
+  expect swing_of(tab, :ash) == "3.2/26"
 }
 
 test "a score that couldn't be saved is shown meanwhile, and Try again saves it" {

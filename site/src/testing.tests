@@ -1,5 +1,6 @@
 // Helpers for the page tests.
 import test_tabs { BrowserTab, css, open_blank_tab, wait }
+import ./rules/band { Singer }
 import ./rules/songs { Song }
 
 // Each width has a browser of its own, and so starts with nothing saved.
@@ -12,18 +13,16 @@ pub fn open_on_touch_screen(song: Str, width: Int = 1280, height: Int = 800) -> 
 }
 
 // Where a singer is drawn, in centimeters, worked out from his swing's transforms.
-pub fn drawn_at(tab: BrowserTab, singer: Str, inside: Str = "#stage") -> (F64, F64) {
-  swing = "{inside} [data-singer={singer}]"
+pub fn drawn_at(tab: BrowserTab, singer: Singer, inside: Str = "#stage") -> (F64, F64) {
+  swing = "{inside} [data-singer={singer.name}]"
   [hook, _, degrees] = numbers_in(tab, swing, "transform") else panic("no swing is drawn")
   [_, length] = numbers_in(tab, "{swing} .rider", "transform") else panic("no rider is drawn")
   (hook - length * degrees.to_radians().sin(), length * degrees.to_radians().cos())
 }
 
-const singers = ["ash", "benji", "cruz", "dex", "eli"]
-
 // Where the whole band is drawn, to the nearest centimeter, as in "-324,288 -251,314 …".
 pub fn band_in(tab: BrowserTab, selector: Str) -> Text {
-  singers
+  Singer.all
     .map(singer => drawn_at(tab, singer, inside: selector))
     .map(((x, y)) => "{x.round().to_int_clamped()},{y.round().to_int_clamped()}")
     .join(" ")
@@ -31,8 +30,9 @@ pub fn band_in(tab: BrowserTab, selector: Str) -> Text {
 
 // Who's striking the pose, with his fingers in the air.
 pub fn posing_in(tab: BrowserTab, selector: Str) -> Text {
-  singers
-    .filter(singer => tab.count(css("{selector} [data-singer={singer}] .finger")) > 0)
+  Singer.all
+    .filter(singer => tab.count(css("{selector} [data-singer={singer.name}] .finger")) > 0)
+    .map(singer => singer.name)
     .join(" ")
 }
 
@@ -86,9 +86,18 @@ pub fn point_on_slider(tab: BrowserTab, slider: Str, setting: Int, below: F64 = 
   tab.point_at(css(".hall"), box.x + x - page.x, box.y + y + below - page.y)
 }
 
-// The desk's readings for one singer, as in "3.0 m 25°". Ash is 1.
-pub fn setting_of(tab: BrowserTab, position: Int) -> Text {
-  tab.texts(css(".strip:nth-child({position}) .reading")).join(" ")
+// The desk's readings for a singer, as rope/pull. So "3.0 m" and "25°" are "3.0/25". A narrow desk
+// shows only the chosen singer's.
+pub fn swing_of(tab: BrowserTab, singer: Singer) -> Text {
+  [rope, pull] = tab.texts(css(".strip:nth-child({Int(singer) + 1}) .reading")) else return "hidden"
+  (some(meters), some(degrees)) =
+    (rope.strip_suffix(" m"), pull.strip_suffix("°")) else panic("a reading has lost its unit")
+  "{meters}/{degrees}"
+}
+
+// The same for the whole band, as in "3.0/25 3.4/25 …".
+pub fn swings_in(tab: BrowserTab) -> Text {
+  Singer.all.map(singer => swing_of(tab, singer)).join(" ")
 }
 
 // Sets every slider, from each singer's rope in tenths of a meter and his pull.
@@ -131,11 +140,6 @@ pub fn play(tab: BrowserTab) -> Verdict {
 
 // The page warns of help just until the song has had some.
 pub fn is_helped(tab: BrowserTab) -> Bool { tab.count(css(".price")) == 0 }
-
-// The desk's readings for the whole band, as in "3.0/25 3.4/25 …".
-pub fn swings_in(tab: BrowserTab) -> Text {
-  List.filled_by(5, i => setting_of(tab, i + 1).replace(" m ", "/").replace("°", "")).join(" ")
-}
 
 pub fn chosen_in(tab: BrowserTab) -> Text { tab.texts(css(".chosen .name b")).join(" ") }
 

@@ -1,6 +1,6 @@
 import test_tabs { css, open_blank_tab, open_tab, wait }
 import ../testing {
-  all_but_ash, close_paper, is_helped, play, rig_all, scores_in, setting_of, swings_in,
+  all_but_ash, close_paper, is_helped, play, rig_all, scores_in, swing_of, swings_in,
   wait_for_paper,
 }
 
@@ -14,7 +14,7 @@ test "a solo score stops rising once a hint is taken, even one that's undone" {
   for button in ["Ash", "Hint for Ash", "Hint: Ash's pull", "Undo", "Undo"] { tab.click(button) }
 
   tab.reload()
-  expect setting_of(tab, 1) == "3.0 m 25°" and is_helped(tab)
+  expect swing_of(tab, :ash) == "3.0/25" and is_helped(tab)
   tab.type("Ash's rope", "48")
   tab.type("Ash's pull", "48")
   expect not play(tab).is_solo and scores_in(tab) == ["100%", "Solo 81%"]
@@ -52,9 +52,9 @@ test "a show that was dropped before another tab's hint is solo, and the next on
   second.click("Hint for Ash")
   wait_for_paper(first)
   expect close_paper(first).is_solo and scores_in(first) == ["81%", "Solo 81%"]
-  expect setting_of(first, 1) == "4.8 m 25°"
+  expect swing_of(first, :ash) == "4.8/25"
   first.click("Best take")
-  expect setting_of(first, 1) == "3.0 m 25°"
+  expect swing_of(first, :ash) == "3.0/25"
   expect not play(first).is_solo and not play(second).is_solo
 }
 

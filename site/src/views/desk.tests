@@ -1,7 +1,7 @@
 import test_tabs { BrowserTab, css, open_tab, wait }
 import ../testing {
   Verdict, all_but_ash, chosen_in, close_paper, is_helped, locked_in, open_on_touch_screen,
-  point_on_slider, point_on_stage, rig_all, setting_of, swings_in, thumb_at, untouched,
+  point_on_slider, point_on_stage, rig_all, swing_of, swings_in, thumb_at, untouched,
   wait_for_paper,
 }
 
@@ -32,7 +32,7 @@ test "a locked singer's controls and arrow keys don't move him, but he can be ch
   expect tab.attribute(css(".dot circle"), "fill") == "#ffd84d"
   for face in ["Ash", "Benji"] { tab.click(face) }
   for key in ["l", "down"] { tab.press(key) }
-  expect locked_in(tab) == "" and setting_of(tab, 2) == "3.5 m 25°"
+  expect locked_in(tab) == "" and swing_of(tab, :benji) == "3.5/25"
 }
 
 test "L works from a slider that it disables, and holding it switches the padlock once" {
@@ -70,7 +70,7 @@ test "Undo and Redo unlock just those whom they move" {
   expect swings_in(tab) == untouched and locked_in(tab) == ""
   tab.click("Lock Ash")
   tab.click("Redo")
-  expect setting_of(tab, 1) == "3.1 m 25°" and locked_in(tab) == ""
+  expect swing_of(tab, :ash) == "3.1/25" and locked_in(tab) == ""
 }
 
 test "Redo leaves a singer locked if it doesn't move him" {
@@ -84,7 +84,7 @@ test "locks belong to their tab, and go with a reload or a change of song" {
   first.click("Lock Ash")
   expect locked_in(second) == ""
   second.click("More rope for Ash")
-  expect setting_of(first, 1) == "3.1 m 25°" and setting_of(second, 1) == "3.1 m 25°"
+  expect swing_of(first, :ash) == "3.1/25" and swing_of(second, :ash) == "3.1/25"
   expect locked_in(first) == "Ash"
   first.reload()
   expect locked_in(first) == ""
@@ -114,7 +114,7 @@ test "no padlock can be switched during a drag" {
   expect refuses_to_switch(tab)
   tab.pointer_up()
   tab.click("Lock Cruz")
-  expect locked_in(tab) == "Ash Cruz" and setting_of(tab, 3) == "5.0 m 37°"
+  expect locked_in(tab) == "Ash Cruz" and swing_of(tab, :cruz) == "5.0/37"
 }
 
 test "no padlock can be switched while a slider is held, even where it started" {
@@ -123,7 +123,7 @@ test "no padlock can be switched while a slider is held, even where it started" 
   tab.pointer_down()
   for pull in [25, 60, 25] {
     point_on_slider(tab, "Ash's pull", pull)
-    expect setting_of(tab, 1) == "3.0 m {pull}°" and refuses_to_switch(tab)
+    expect swing_of(tab, :ash) == "3.0/{pull}" and refuses_to_switch(tab)
   }
 
   // It's let go well below the slider, and sends no change.
@@ -141,7 +141,7 @@ test "Escape puts a slide's singer back and frees the padlocks, but the slide ca
   tab.press("escape")
   expect swings_in(tab) == untouched and tab.is_enabled("Lock Ash")
   for pull in [50, 60] { point_on_slider(tab, "Ash's pull", pull) }
-  expect setting_of(tab, 1) == "3.0 m 60°" and tab.is_disabled("Undo") and refuses_to_switch(tab)
+  expect swing_of(tab, :ash) == "3.0/60" and tab.is_disabled("Undo") and refuses_to_switch(tab)
   tab.pointer_up()
   tab.click("Undo")
   expect swings_in(tab) == untouched and tab.is_disabled("Undo")
@@ -179,7 +179,7 @@ test "a press on a disabled slider, or a show in mid-slide, doesn't jam the padl
   tab.pointer_up()
   tab.press("d")
   tab.click("Lock Ash")
-  expect locked_in(tab) == "Ash" and setting_of(tab, 1) == "3.0 m 60°"
+  expect locked_in(tab) == "Ash" and swing_of(tab, :ash) == "3.0/60"
 }
 
 test "a finger's slide holds the padlocks until it ends or is interrupted, and is one step" {
@@ -192,7 +192,7 @@ test "a finger's slide holds the padlocks until it ends or is interrupted, and i
   expect tab.is_enabled("Lock Ash")
   tab.finger_down("Ash's pull", start, middle)
   for x in [start + 40.0, slider.width - 1.0] { tab.finger_move("Ash's pull", x, middle) }
-  expect setting_of(tab, 1) == "3.0 m 60°" and refuses_to_switch(tab)
+  expect swing_of(tab, :ash) == "3.0/60" and refuses_to_switch(tab)
   tab.finger_up()
   tab.tap("Lock Ash")
   expect locked_in(tab) == "Ash"
@@ -210,18 +210,18 @@ test "a swipe from a slider only scrolls, but a slide or a tap sets it" {
   tab.finger_down("Ash's pull", right, middle)
   tab.finger_move("Ash's pull", right, middle - 130.0)
   tab.finger_up()
-  expect scroll_of(tab) > 0.0 and setting_of(tab, 1) == "3.0 m 25°"
+  expect scroll_of(tab) > 0.0 and swing_of(tab, :ash) == "3.0/25"
   expect tab.value("Ash's pull") == "25" and tab.is_disabled("Undo") and tab.is_enabled("Redo")
 
   tab.finger_down("Ash's pull", right, middle)
   tab.finger_move("Ash's pull", 1.0, middle)
   tab.finger_up()
-  expect setting_of(tab, 1) == "3.0 m 0°"
+  expect swing_of(tab, :ash) == "3.0/0"
   tab.tap("Undo")
-  expect setting_of(tab, 1) == "3.0 m 25°" and tab.is_disabled("Undo")
+  expect swing_of(tab, :ash) == "3.0/25" and tab.is_disabled("Undo")
   tab.tap("Ash's pull")
   tab.reload()
-  expect setting_of(tab, 1) == "3.0 m 30°"
+  expect swing_of(tab, :ash) == "3.0/30"
 }
 
 // All that a touch which only scrolls has to leave alone.

@@ -1,7 +1,7 @@
 import test_tabs { css, open_tab, wait }
 import ../testing {
   all_but_ash, another_way_to_the_top, drawn_at, is_helped, is_near, locked_in, play, rig_all,
-  setting_of, swings_in, untouched,
+  swing_of, swings_in, untouched,
 }
 
 with test_tabs
@@ -10,12 +10,12 @@ test "hints give the chosen singer's rope and then his pull, and can be undone" 
   tab = open_tab("/")
   tab.click("Benji")
   tab.click("Hint for Benji")
-  expect setting_of(tab, 2) == "4.1 m 25°"
+  expect swing_of(tab, :benji) == "4.1/25"
   tab.click("Hint: Benji's pull")
-  expect setting_of(tab, 2) == "4.1 m 28°" and tab.is_disabled("Benji is set")
-  expect setting_of(tab, 1) == "3.0 m 25°"
+  expect swing_of(tab, :benji) == "4.1/28" and tab.is_disabled("Benji is set")
+  expect swing_of(tab, :ash) == "3.0/25"
   tab.click("Undo")
-  expect setting_of(tab, 2) == "4.1 m 25°"
+  expect swing_of(tab, :benji) == "4.1/25"
 }
 
 test "hints move as few singers as they can" {
@@ -26,7 +26,7 @@ test "hints move as few singers as they can" {
   expect tab.is_disabled("Benji is set")
   tab.click("Ash")
   tab.click("Hint: Ash's rope")
-  expect setting_of(tab, 1) == "4.8 m 25°"
+  expect swing_of(tab, :ash) == "4.8/25"
   tab.click("Hint: Ash's pull")
   expect swings_in(tab) == "4.8/48 4.4/16 3.9/27 3.0/27 2.3/26"
   expect play(tab).total == "100%"
@@ -58,7 +58,7 @@ test "sweeping the sliders learns nothing from the hint button" {
   }
 
   tab.click("Hint for Ash")
-  expect setting_of(tab, 1) == "4.6 m 59°" and is_helped(tab) and tab.is_disabled("Ash is set")
+  expect swing_of(tab, :ash) == "4.6/59" and is_helped(tab) and tab.is_disabled("Ash is set")
 }
 
 test "the hint button doesn't give away that a singer is on the routine's own setting" {
@@ -67,7 +67,7 @@ test "the hint button doesn't give away that a singer is on the routine's own se
   tab.type("Ash's pull", "60")
   expect tab.is_enabled("Hint for Ash") and not is_helped(tab)
   tab.click("Hint for Ash")
-  expect setting_of(tab, 1) == "4.6 m 60°" and is_helped(tab) and tab.is_disabled("Ash is set")
+  expect swing_of(tab, :ash) == "4.6/60" and is_helped(tab) and tab.is_disabled("Ash is set")
 }
 
 test "asking for a hint that isn't needed moves nobody, but is help in every tab" {
@@ -90,7 +90,7 @@ test "a hint unlocks a singer only if it moves him, so hints still end at 100%" 
   for button in ["Lock Ash", "Lock Benji", "Benji", "Hint for Benji"] { tab.click(button) }
   expect is_helped(tab) and locked_in(tab) == "Ash Benji"
   for button in ["Ash", "Hint: Ash's rope"] { tab.click(button) }
-  expect setting_of(tab, 1) == "4.8 m 25°" and locked_in(tab) == "Benji"
+  expect swing_of(tab, :ash) == "4.8/25" and locked_in(tab) == "Benji"
   for button in ["Lock Ash", "Hint: Ash's pull"] { tab.click(button) }
   expect locked_in(tab) == "Benji" and play(tab).total == "100%"
 }
@@ -111,12 +111,12 @@ test "a demonstration is perfect, and leaves the player's swings and score alone
   wait(500ms)
 
   // Ash is on 4.9 meters of rope, pulled back 36 degrees.
-  expect is_near(drawn_at(tab, "ash"), -528.0, 396.4)
+  expect is_near(drawn_at(tab, :ash), -528.0, 396.4)
   wait(3s)
   expect tab.texts(css(".shot .score")) == ["100%"]
   wait(3s)
   expect tab.count(css(".paper, .photo, .best")) == 0 and tab.is_visible("Drop them!")
-  expect is_near(drawn_at(tab, "ash"), -366.8, 271.9)
+  expect is_near(drawn_at(tab, :ash), -366.8, 271.9)
 }
 
 test "a demonstration that's stopped takes its pictures with it" {

@@ -1,7 +1,7 @@
 import test_tabs { BrowserTab, css, open_blank_tab, open_tab, wait }
 import ../rules/songs { Song }
 import ../testing {
-  first_solution, play_to_paper, point_on_stage, rig_all, setting_of, wait_for_paper,
+  first_solution, play_to_paper, point_on_stage, rig_all, swing_of, wait_for_paper,
 }
 
 with test_tabs
@@ -17,12 +17,12 @@ test "each song has its own poses and swings, which outlast a reload" {
   pick(tab, "Come a Little Closer")
   expect tab.texts(css(".shot .pose")) == ["Rising diagonal", "Huddle"]
   expect tab.texts(css(".shot .beat")) == ["Bar 3", "Bar 5"]
-  expect setting_of(tab, 1) == "3.0 m 25°" and tab.is_disabled("Undo")
+  expect swing_of(tab, :ash) == "3.0/25" and tab.is_disabled("Undo")
   tab.click("Less pull for Ash")
   tab.reload()
-  expect tab.address() == "/?song=closer" and setting_of(tab, 1) == "3.0 m 24°"
+  expect tab.address() == "/?song=closer" and swing_of(tab, :ash) == "3.0/24"
   tab.back()
-  expect tab.texts(css(".song .title")) == ["Step Up to Me"] and setting_of(tab, 1) == "3.1 m 25°"
+  expect tab.texts(css(".song .title")) == ["Step Up to Me"] and swing_of(tab, :ash) == "3.1/25"
 }
 
 test "changing songs in the middle of a show ends it, with no score" {
@@ -44,10 +44,10 @@ test "a drag or a rehearsal isn't carried over to another song" {
   point_on_stage(tab, -161.0, 344.0)
   tab.pointer_down()
   point_on_stage(tab, -300.0, 400.0)
-  expect setting_of(tab, 3) == "5.0 m 37°"
+  expect swing_of(tab, :cruz) == "5.0/37"
   tab.back()
   tab.pointer_up()
-  expect tab.address() == "/?song=closer" and setting_of(tab, 3) == "3.8 m 25°"
+  expect tab.address() == "/?song=closer" and swing_of(tab, :cruz) == "3.8/25"
 }
 
 test "the setlist names each song's own poses, and Surprise me picks different encores" {
@@ -110,7 +110,7 @@ test "two tabs share the swings, and Undo in one can't erase the other's work" {
   first.click("More rope for Ash")
   second.click("More rope for Eli")
   for tab in [first, second] {
-    expect setting_of(tab, 1) == "3.1 m 25°" and setting_of(tab, 5) == "4.7 m 25°"
+    expect swing_of(tab, :ash) == "3.1/25" and swing_of(tab, :eli) == "4.7/25"
   }
 
   expect first.is_disabled("Undo") and not second.is_disabled("Undo")
@@ -142,7 +142,7 @@ test "a career that the first version saved still means the same" {
     "\{\"releases\":\{\"encore-42\":[{swings}]},\"scores\":{scores}}",
   )
   tab.visit("/?song=encore-42")
-  expect setting_of(tab, 1) == "2.0 m 0°" and setting_of(tab, 5) == "5.5 m 60°"
+  expect swing_of(tab, :ash) == "2.0/0" and swing_of(tab, :eli) == "5.5/60"
   expect tab.texts(css(".song .best")) == ["64%"] and tab.count(css(".record")) == 0
   tab.click("Setlist")
   expect tab.texts(css(".tracks .best")) == ["100%", "84%", "85%"]
@@ -158,5 +158,5 @@ test "the game can be played when nothing can be saved, or the save is spoiled" 
   tab.set_storage_full(true)
   tab.click("More rope for Ash")
   tab.click("More rope for Ash")
-  expect setting_of(tab, 1) == "3.2 m 25°"
+  expect swing_of(tab, :ash) == "3.2/25"
 }

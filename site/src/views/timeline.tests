@@ -1,6 +1,6 @@
 import test_tabs { css, open_tab, wait }
 import ../testing {
-  chosen_in, drawn_at, is_near, numbers_in, point_on_stage, setting_of, swings_in, untouched,
+  chosen_in, drawn_at, is_near, numbers_in, point_on_stage, swing_of, swings_in, untouched,
 }
 
 with test_tabs
@@ -16,12 +16,12 @@ test "the waves are the singers' sway, and the marker is on the flash" {
 test "rehearsing moves the band, and takes no picture" {
   tab = open_tab("/")
   tab.type("Rehearse", "32")
-  expect is_near(drawn_at(tab, "eli"), 413.0, 426.0)
+  expect is_near(drawn_at(tab, :eli), 413.0, 426.0)
   expect tab.attribute(css(".playhead"), "style") == "left: 50%;"
   expect tab.attribute("Rehearse", "aria-valuetext") == "Bar 2, beat 1"
   tab.type("Eli's rope", "24")
   tab.type("Eli's pull", "31")
-  expect is_near(drawn_at(tab, "eli"), 349.0, 214.0)
+  expect is_near(drawn_at(tab, :eli), 349.0, 214.0)
   tab.type("Rehearse", "64")
   expect tab.count(css(".photo")) == 0
 }
@@ -51,7 +51,7 @@ test "pressing a singer in a rehearsal chooses him and rewinds, without moving h
   point_on_stage(tab, 100.0, 300.0)
   tab.pointer_up()
   expect tab.value("Rehearse") == "0" and chosen_in(tab) == "Eli"
-  expect setting_of(tab, 5) == "4.6 m 25°"
+  expect swing_of(tab, :eli) == "4.6/25"
 }
 
 test "a drop from a rehearsal still begins at the first bar" {
@@ -59,7 +59,7 @@ test "a drop from a rehearsal still begins at the first bar" {
   tab.type("Rehearse", "40")
   tab.click("Drop them!")
   wait(500ms)
-  expect is_near(drawn_at(tab, "ash"), -366.8, 271.9) and tab.count(css(".photo")) == 0
+  expect is_near(drawn_at(tab, :ash), -366.8, 271.9) and tab.count(css(".photo")) == 0
 }
 
 test "each flash has its own marker" {
