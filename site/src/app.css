@@ -2,7 +2,7 @@
 .hall {
   --stage-width: max(min(36rem, var(--sideways-width)), calc((100dvh - 21.75rem) * 1.95));
 
-  /* On a phone that's on its side, it leaves room for the coach. */
+  /* On a phone that's on its side, it leaves room for the status line. */
   --sideways-width: max(22rem, (100dvh - 8.5rem) * 1.95);
   max-width: calc(var(--stage-width) + 19.75rem);
   margin-inline: auto;

@@ -16,8 +16,8 @@ import ./speakers
 import ./views/desk { Desk }
 import ./views/timeline { Timeline }
 import ./views/tools { Tools }
-import ./views/help { HelpButton, Steps }
 import ./views/hints { Hints }
+import ./views/how_to_play { HowToPlayButton, Steps }
 import ./views/reviews { Reviews }
 import ./views/setlist { SongButton }
 import ./views/shots { ShotList }
@@ -83,7 +83,7 @@ view Page() {
       >
         <Icon name={if speakers.is_muted { icons.volume_x } else { icons.volume_2 }}/>
       </button>
-      <HelpButton/>
+      <HowToPlayButton/>
     </header>
     <main>
       <div class="floor">

@@ -1,7 +1,7 @@
 import test_tabs { BrowserTab, css, open_tab }
 import ./testing {
   all_but_ash, another_way_to_the_top, drawn_at, is_helped, numbers_in, open_on_touch_screen, play,
-  point_on_slider, point_on_stage, rig_all, swing_of, swings_in,
+  point_on_slider, point_on_stage, rig_all, status_in, swing_of, swings_in,
 }
 
 with test_tabs
@@ -12,23 +12,21 @@ fn coached(song: Str) -> BrowserTab {
   tab
 }
 
-fn line_in(tab: BrowserTab) -> Text { tab.texts(css(".coach")).join("") }
-
 const nothing_to_do = "Every mark is filled. Drop them!"
 
 test "the coach picks out one ring for each flash, and says which way to go" {
   tab = coached("strings")
-  expect line_in(tab) == "Ash needs a longer rope and more pull."
+  expect status_in(tab) == "Ash needs a longer rope and more pull."
   expect tab.count(css(".ring.wanted .halo")) == 4 and tab.count(css(".ring.faded")) == 16
   expect tab.texts(css(".number:not(.faded)")) == ["1", "2", "3", "4"]
   expect tab.count(css(".wanted.filled, .wanted.faded")) == 0
 
   tab.click("Dex")
-  expect line_in(tab) == "Dex needs a slightly shorter rope and more pull."
+  expect status_in(tab) == "Dex needs a slightly shorter rope and more pull."
   tab.click("Hint: Dex's rope")
-  expect swing_of(tab, :dex) == "3.9/25" and line_in(tab) == "Dex needs more pull."
+  expect swing_of(tab, :dex) == "3.9/25" and status_in(tab) == "Dex needs more pull."
   tab.click("Hint: Dex's pull")
-  expect swing_of(tab, :dex) == "3.9/50" and line_in(tab) == "Dex is set. Try Ash."
+  expect swing_of(tab, :dex) == "3.9/50" and status_in(tab) == "Dex is set. Try Ash."
   expect tab.is_disabled("Dex is set") and tab.count(css(".wanted.filled")) == 4
 
   tab.reload()
@@ -38,14 +36,14 @@ test "the coach picks out one ring for each flash, and says which way to go" {
 test "the coach speaks of whoever is chosen" {
   tab = coached("step_up")
   tab.click("Benji")
-  expect line_in(tab) == "Benji needs a longer rope and slightly more pull."
+  expect status_in(tab) == "Benji needs a longer rope and slightly more pull."
   expect numbers_in(tab, ".ring.wanted", "transform") == [85.0, 378.0]
   tab.click("Cruz")
-  expect line_in(tab) == "Cruz is set. Try Ash."
+  expect status_in(tab) == "Cruz is set. Try Ash."
   tab.click("Eli")
-  expect line_in(tab) == "Eli needs a shorter rope."
+  expect status_in(tab) == "Eli needs a shorter rope."
   tab.click("Hint: Eli's rope")
-  expect swing_of(tab, :eli) == "2.5/25" and line_in(tab) == "Eli is set. Try Ash."
+  expect swing_of(tab, :eli) == "2.5/25" and status_in(tab) == "Eli is set. Try Ash."
 }
 
 test "the rings that are picked out follow two singers who trade places" {
@@ -66,7 +64,7 @@ test "the coach asks nothing of a perfect release, and fades no ring" {
   tab = open_tab("/?song=top")
   rig_all(tab, another_way_to_the_top)
   tab.click("Coach")
-  expect line_in(tab) == nothing_to_do and tab.count(css(".faded")) == 0
+  expect status_in(tab) == nothing_to_do and tab.count(css(".faded")) == 0
 }
 
 test "turning Coach on is help, and a change of song turns it off" {
@@ -76,7 +74,7 @@ test "turning Coach on is help, and a change of song turns it off" {
   tab.click("Coach")
   expect is_helped(tab) and is_helped(other) and not other.is_checked("Coach")
   tab.click("Coach")
-  expect is_helped(tab) and tab.has_text(css(".coach"), "Drag a singer")
+  expect is_helped(tab) and status_in(tab).contains("Drag a singer")
   tab.click("Coach")
   tab.click("Setlist")
   tab.click(css(".track b", text: "V for Valerie"))
@@ -89,11 +87,11 @@ test "the coach talks through a rehearsal, is quiet in a show, and leaves the ke
   tab = coached("step_up")
   tab.press_in("Coach", "3")
   tab.type("Rehearse", "8")
-  expect line_in(tab) == "Cruz is set. Try Ash."
+  expect status_in(tab) == "Cruz is set. Try Ash."
   tab.press_in("Coach", "d")
-  expect line_in(tab) == "Hold tight, boys." and tab.count(css(".wanted, .faded")) == 0
+  expect status_in(tab) == "Hold tight, boys." and tab.count(css(".wanted, .faded")) == 0
   tab.press("d")
-  expect line_in(tab) == "Cruz is set. Try Ash."
+  expect status_in(tab) == "Cruz is set. Try Ash."
 }
 
 const mark_key = "five-singers.ledger.help.step_up"
@@ -108,7 +106,7 @@ test "a song that loses its mark while Coach is on gets it back, and stays lost 
   tab = coached("step_up")
   tab.store(:local, "five-singers.career", `{"releases":{},"scores":{"step_up":81}}`)
   tab.store(:local, mark_key, none)
-  expect line_in(tab) == "Ash needs a longer rope and more pull." and is_helped(tab)
+  expect status_in(tab) == "Ash needs a longer rope and more pull." and is_helped(tab)
   tab.reload()
   expect is_helped(tab) and tab.texts(css(".song .best")) == ["81%"]
   tab.store(:local, mark_key, none)
@@ -143,24 +141,24 @@ test "the goal holds still during a drag, and moves when it ends" {
   tab = coached("step_up")
   grab_ash(tab)
   pull_ash_to(tab, 49, 36)
-  expect line_in(tab) == "Ash needs a slightly shorter rope and slightly less pull."
+  expect status_in(tab) == "Ash needs a slightly shorter rope and slightly less pull."
   tab.pointer_up()
-  expect line_in(tab) == "Ash is set. Try Benji."
+  expect status_in(tab) == "Ash is set. Try Benji."
 }
 
 test "the goal holds still during a slide, whatever another tab does" {
   (tab, other) = (coached("step_up"), open_tab("/"))
   point_on_slider(tab, "Eli's pull", 60)
   tab.pointer_down()
-  expect line_in(tab) == "Eli needs a shorter rope and less pull."
+  expect status_in(tab) == "Eli needs a shorter rope and less pull."
   other.type("Eli's rope", "20")
   other.type("Ash's rope", "49")
   other.type("Ash's pull", "36")
   other.click("Ash")
   tab.press("1")
-  expect line_in(tab) == "Ash needs a slightly shorter rope and slightly less pull."
+  expect status_in(tab) == "Ash needs a slightly shorter rope and slightly less pull."
   tab.pointer_up()
-  expect tab.has_text(css(".coach"), "Ash is set.")
+  expect status_in(tab).contains("Ash is set.")
 }
 
 test "the goal follows another tab while a slider is held but hasn't moved" {
@@ -170,7 +168,7 @@ test "the goal follows another tab while a slider is held but hasn't moved" {
   rig_all(other, all_but_ash)
   other.click("Ash")
   tab.press("2")
-  expect line_in(tab) == "Benji is set. Try Ash." and tab.is_disabled("Lock Ash")
+  expect status_in(tab) == "Benji is set. Try Ash." and tab.is_disabled("Lock Ash")
 }
 
 // The goal has Ash at 4.8/48.
@@ -180,10 +178,10 @@ test "a drag that comes upon another perfect release isn't asked to leave it" {
   grab_ash(tab)
   pull_ash_to(tab, 49, 49)
   expect swings_in(tab) == "4.9/49 4.4/16 3.9/27 3.0/27 2.3/26"
-  expect line_in(tab) == nothing_to_do and tab.count(css(".faded")) == 0
+  expect status_in(tab) == nothing_to_do and tab.count(css(".faded")) == 0
   expect tab.is_disabled("Ash is set")
   pull_ash_to(tab, 44, 48)
-  expect line_in(tab) == "Ash needs a longer rope."
+  expect status_in(tab) == "Ash needs a longer rope."
 }
 
 test "on a phone, the switch, its words and the stage fit the screen together" {
@@ -214,6 +212,6 @@ test "How to play explains the coach, solo scores and Best take" {
     "best solo score",
     "Best take puts back",
   ] {
-    expect tab.has_text(css(".help"), words)
+    expect tab.has_text(css(".how-to-play"), words)
   }
 }

@@ -171,10 +171,10 @@ test "a drop in the middle of a drag uses the swing as it's held, and ends the d
   expect swing_of(tab, :cruz) == "5.0/37"
 }
 
-test "the help gives the discs and the keys, which do nothing behind it" {
+test "How to play gives the discs and the keys, which do nothing behind it" {
   tab = open_tab("/")
   tab.click("How to play")
-  expect tab.has_text(css(".help"), "silver at 65%, gold at 85%, platinum at 100%")
+  expect tab.has_text(css(".how-to-play"), "silver at 65%, gold at 85%, platinum at 100%")
   expect tab.is_visible("Choose Eli")
   tab.press("d")
   tab.click("Close")

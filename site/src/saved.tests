@@ -4,7 +4,7 @@ import test_tabs { BrowserTab, becomes_true, css, open_blank_tab, open_tab }
 import ./rules/band { Singer }
 import ./testing {
   Verdict, all_but_ash, drawn_at, first_solution, is_helped, play, point_on_stage, rig_all,
-  scores_in, swing_of, swings_in, untouched,
+  scores_in, status_in, swing_of, swings_in, untouched,
 }
 
 with test_tabs
@@ -59,7 +59,7 @@ test "Start over can still be undone after another tab has worked on another son
   second.click("More rope for Eli")
   expect not first.is_disabled("Undo")
   first.click("Undo")
-  expect first.texts(css(".coach")) == ["Every mark is filled. Drop them!"]
+  expect status_in(first) == "Every mark is filled. Drop them!"
 }
 
 type Move = step | start_over | undo | redo | other_song | other_score | same_song

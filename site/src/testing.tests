@@ -141,6 +141,9 @@ pub fn play(tab: BrowserTab) -> Verdict {
 // The page warns of help just until the song has had some.
 pub fn is_helped(tab: BrowserTab) -> Bool { tab.count(css(".price")) == 0 }
 
+// The line under the waves, which has Coach's words when that's on.
+pub fn status_in(tab: BrowserTab) -> Text { tab.texts(css(".status-line")).join("") }
+
 pub fn chosen_in(tab: BrowserTab) -> Text { tab.texts(css(".chosen .name b")).join(" ") }
 
 // The open song's best score and solo score, as in ["81%", "Solo 37%"].

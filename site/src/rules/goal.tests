@@ -33,8 +33,10 @@ test "from any swings, hints in any order end at 100%" (
   expect score_of(routine, after_hints(Solutions(routine), from, first + Singer.all)) == 100
 }
 
-// The rest is a slow model, from the ticket's words. A landing is a setting, and the ring that it
-// takes at each flash.
+// The rest is a slow model of the goal, as README.md defines it under Help. It shares none of the
+// search's code, so that one slip can't change both.
+//
+// A landing is a setting, and the ring that it takes at each flash.
 type Landing { rope: Int, pull: Int, rings: List<Int> }
 
 fn landings_of(routine: Routine, singer: Singer) -> List<Landing> {

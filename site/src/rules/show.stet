@@ -61,10 +61,13 @@ pub fn Show.score(self) -> Percent {
 }
 
 // A show never earns a disc that none of its pictures did, or misses one that they all did.
-pub proof fn a_show_is_as_good_as_its_pictures(show: Show, goal: Percent) {
+pub proof fn a_show_is_as_good_as_its_pictures(show: Show, least_score: Percent) {
   require show.is_over()
-  claim if show.pictures.all(picture => picture.score >= goal) { show.score() >= goal }
-  claim if show.pictures.all(picture => picture.score < goal) { show.score() < goal }
+  claim if show.pictures.all(picture => picture.score >= least_score) {
+    show.score() >= least_score
+  }
+
+  claim if show.pictures.all(picture => picture.score < least_score) { show.score() < least_score }
 }
 
 // Whoever finds the release that a routine was made from gets a perfect score.

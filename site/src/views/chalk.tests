@@ -1,7 +1,7 @@
 // The expected spots come from a separate program, which steps Newton's law.
 import test_tabs { BrowserTab, css, open_tab }
 import ../rules/songs { Song, Track }
-import ../testing { first_solution, numbers_in, rig_all }
+import ../testing { first_solution, numbers_in, rig_all, status_in }
 
 with test_tabs
 
@@ -16,18 +16,18 @@ test "the rings are the pose, and the dot is where the chosen singer will be" {
   expect tab.attribute(css(".sweep"), "d") == "M -194 417 A 460 460 0 0 0 194 417"
 }
 
-test "a ring lights up when a dot lands in it, and the coach keeps count" {
+test "a ring lights up when a dot lands in it, and the status line keeps count" {
   tab = open_tab("/")
-  expect tab.has_text(css(".coach"), "Drag a singer")
+  expect status_in(tab).contains("Drag a singer")
 
   // Cruz happens to open 23 centimeters from the middle mark.
   expect numbers_in(tab, ".ring.filled", "transform") == [171.0, 328.0]
   tab.type("Ash's rope", "49")
   tab.type("Ash's pull", "36")
   expect tab.count(css(".ring.filled")) == 2
-  expect tab.texts(css(".coach")) == ["2 of 5 marks filled. Any singer can take any ring."]
+  expect status_in(tab) == "2 of 5 marks filled. Any singer can take any ring."
   rig_all(tab, first_solution)
-  expect tab.texts(css(".coach")) == ["Every mark is filled. Drop them!"]
+  expect status_in(tab) == "Every mark is filled. Drop them!"
 }
 
 test "each flash has its own rings and dot, and rehearsing one fades the others" {
@@ -40,12 +40,12 @@ test "each flash has its own rings and dot, and rehearsing one fades the others"
   expect tab.texts(css(".faint .number")) == ["1"; 5]
 }
 
-test "the coach counts every flash's marks" {
+test "the status line counts every flash's marks" {
   tab = open_tab("/?song=closer")
 
   // Eli is 23 centimeters out at the first flash, and 51 at the second.
   rig_all(tab, [(55, 53), (52, 47), (49, 37), (44, 37), (40, 41)])
-  expect tab.texts(css(".coach")) == ["9 of 10 marks filled. Any singer can take any ring."]
+  expect status_in(tab) == "9 of 10 marks filled. Any singer can take any ring."
 }
 
 test "a ring has the color of whoever fills it" {
@@ -93,11 +93,14 @@ test "in any song, each ring has its flash's number at its center, above all the
 
 // Ash and Eli are both just where the choreographer put them. But the picture scores more with one
 // of them matched to a neighboring ring.
-test "a ring may stay dark with a singer in it, and the help says why" {
+test "a ring may stay dark with a singer in it, and How to play says why" {
   tab = open_tab("/")
   rig_all(tab, [first_solution[0], (51, 44), (23, 11), (29, 51), first_solution[4]])
   expect tab.count(css(".ring.filled")) == 1
   tab.click("How to play")
-  expect tab.has_text(css(".help"), "within 25 cm of the ring that he's matched to gets full marks")
-  expect tab.has_text(css(".help"), "a ring may stay dark with a dot in it")
+  expect tab.has_text(
+    css(".how-to-play"),
+    "within 25 cm of the ring that he's matched to gets full marks",
+  )
+  expect tab.has_text(css(".how-to-play"), "a ring may stay dark with a dot in it")
 }

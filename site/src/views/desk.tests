@@ -266,7 +266,7 @@ test "on a phone, the faces show who's locked, and the padlock is in view with t
   tab = open_tab("/")
   tab.resize(390, 800)
   for button in ["Cruz", "Lock Cruz", "Ash"] { tab.tap(button) }
-  expect tab.is_visible(css("[aria-label=Cruz] .locked")) and tab.count(css(".locked")) == 1
+  expect tab.is_visible(css("[aria-label=Cruz] .locked")) and tab.count(css(".desk .locked")) == 1
   expect tab.attribute("Cruz", "aria-description") == "Locked"
   expect tab.attribute("Ash", "aria-description") is none
   for target in [css("#stage"), "Lock Ash", "Ash's rope", "Ash's pull"] {
@@ -285,6 +285,6 @@ test "How to play explains locks, and lists their key" {
   tab = open_tab("/")
   tab.click("How to play")
   for words in ["lock him with his padlock", "unlock anyone they move", "Lock or unlock"] {
-    expect tab.has_text(css(".help"), words)
+    expect tab.has_text(css(".how-to-play"), words)
   }
 }

@@ -15,7 +15,7 @@ table headline(disc: Disc?, score: Percent) -> Str {
   none      | _        => "Split rumors as band drifts apart"
 }
 
-fn next_goal(score: Percent) -> Text {
+fn next_disc(score: Percent) -> Text {
   disc = Disc.all.first_where(disc => disc.least_score > score) else return "Every mark was hit."
   "{disc.label} takes {disc.least_score}%."
 }
@@ -41,7 +41,7 @@ pub view Reviews(show: Show) {
         <h2>{headline(@disc, @score)}</h2>
         <p class="verdict">
           if @disc is some(disc) { "“{game.song.title()}” goes {disc.name}. " }
-          {next_goal(@score)}
+          {next_disc(@score)}
         </p>
         if game.is_solo {
           <p class="unaided">"It was a solo show, rigged with no help."</p>

@@ -32,14 +32,14 @@ view Setlist(on.close) {
     </header>
     <ol class="tracks">
       for track in Track.all {
-        <li><Entry track={track} on.pick={pick(:tour(track))}/></li>
+        <li><TrackButton track={track} on.pick={pick(:tour(track))}/></li>
       }
     </ol>
     <Encores on.pick={pick(:encore(value))}/>
   </dialog.Dialog>
 }
 
-view Entry(track: Track, on.pick) {
+view TrackButton(track: Track, on.pick) {
   live song = Song.tour(track)
   live poses = @song.routine().poses.map(pose => pose.shape.label).join(" · ")
 

@@ -7,9 +7,9 @@
 }
 
 svg { display: block; width: 100%; touch-action: none }
-svg:not(.locked, .holding) :global(.rider) { cursor: grab }
+svg:not(.playing, .holding) :global(.rider) { cursor: grab }
 .holding { cursor: grabbing }
-.passed-over { pointer-events: none }
+.locked { pointer-events: none }
 
 .count-in {
   position: absolute;

@@ -29,7 +29,7 @@ pub view Stage() {
       role="img"
       aria-label="The stage"
       class.holding={gestures.is_dragging}
-      class.locked={game.is_playing}
+      class.playing={game.is_playing}
       on.pointerdown={if event.button == 0 { gestures.grab(event, point_of(event)) }}
       on.pointermove={gestures.drag(event, point_of(event))}
       on.pointerup={if gestures.is_held_by(event.id) { rig.commit() }}
@@ -69,7 +69,7 @@ view Band() {
   <g class="band" class.rigging={not game.is_playing and game.rehearsal_tick == 0}>
     for singer in @back_to_front {
       swing = game.release_on_stage[Int(singer)]
-      <g class.waiting={singer != choice.singer} class.passed-over={padlocks.locks.has(singer)}>
+      <g class.waiting={singer != choice.singer} class.locked={padlocks.locks.has(singer)}>
         if game.is_playing {
           <Trail singer={singer} swing={swing} ms={game.stage_ms}/>
         }

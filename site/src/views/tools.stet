@@ -13,7 +13,7 @@ import ./hints { HelpWarning }
 live filled = game.forecast.sum(picture => picture.filled_count())
 live marks = game.forecast.size * 5
 
-live advice: Text = if game.phase == :demonstrating {
+live status: Text = if game.phase == :demonstrating {
   "This is the choreographer's own release. It isn't scored."
 } else if game.is_playing {
   "Hold tight, boys."
@@ -37,7 +37,7 @@ pub view Tools() {
   live best_take = saved.career.best_take(game.song)
 
   <fieldset class="tools" aria-label="Tools" disabled={game.is_playing}>
-    <p class="coach" role="status">{@advice}</p>
+    <p class="status-line" role="status">{@status}</p>
     <label class="switch">
       <input
         type="checkbox"

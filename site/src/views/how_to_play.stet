@@ -17,19 +17,19 @@ pub view Steps() {
   </ol>
 }
 
-pub view HelpButton() {
+pub view HowToPlayButton() {
   var is_open = false
 
   <button class="ghost icon" aria-label="How to play" on.click={@is_open = true}>
     <Icon name={icons.circle_question_mark}/>
   </button>
-  if @is_open { <Help on.close={@is_open = false}/> }
+  if @is_open { <HowToPlay on.close={@is_open = false}/> }
 }
 
-view Help(on.close) {
+view HowToPlay(on.close) {
   live discs = Disc.all.map(disc => "{disc.name} at {disc.least_score}%").join(", ")
 
-  <dialog.Dialog class="help" aria-label="Help" on.close={on.close()}>
+  <dialog.Dialog class="how-to-play" aria-label="Help" on.close={on.close()}>
     <header>
       <h2>"How to play"</h2>
       <button class="ghost icon" aria-label="Close" on.click={on.close()}>

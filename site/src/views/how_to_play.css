@@ -3,7 +3,7 @@
 .steps li::marker { color: #ff6fae; font: italic 900 1rem var(--font-heading) }
 .steps b { color: var(--chalk) }
 
-.help { width: min(48rem, 100vw - 1.5rem); max-width: none }
+.how-to-play { width: min(48rem, 100vw - 1.5rem); max-width: none }
 header { display: flex; align-items: center; justify-content: space-between }
 h2, h3 { margin: 0; font-family: var(--font-heading); font-style: italic; font-weight: 900 }
 h3 { margin-top: 1rem }
