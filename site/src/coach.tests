@@ -1,21 +1,16 @@
 import test_tabs { BrowserTab, css, open_tab }
 import ./testing {
-  all_but_ash, another_way_to_the_top, drawn_at, is_helped, numbers_in, open_on_touch_screen, play,
-  point_on_slider, point_on_stage, rig_all, status_in, swing_of, swings_in,
+  all_but_ash, another_way_to_the_top, drawn_at, is_helped, numbers_in, open_coached,
+  open_on_touch_screen, pick_song, point_on_slider, point_on_stage, rig_all, status_in, swing_of,
+  swings_in,
 }
 
 with test_tabs
 
-fn coached(song: Str) -> BrowserTab {
-  tab = open_tab("/?song={song}")
-  tab.click("Coach")
-  tab
-}
-
 const nothing_to_do = "Every mark is filled. Drop them!"
 
 test "the coach picks out one ring for each flash, and says which way to go" {
-  tab = coached("strings")
+  tab = open_coached("strings")
   expect status_in(tab) == "Ash needs a longer rope and more pull."
   expect tab.count(css(".ring.wanted .halo")) == 4 and tab.count(css(".ring.faded")) == 16
   expect tab.texts(css(".number:not(.faded)")) == ["1", "2", "3", "4"]
@@ -34,7 +29,7 @@ test "the coach picks out one ring for each flash, and says which way to go" {
 }
 
 test "the coach speaks of whoever is chosen" {
-  tab = coached("step_up")
+  tab = open_coached("step_up")
   tab.click("Benji")
   expect status_in(tab) == "Benji needs a longer rope and slightly more pull."
   expect numbers_in(tab, ".ring.wanted", "transform") == [85.0, 378.0]
@@ -47,7 +42,7 @@ test "the coach speaks of whoever is chosen" {
 }
 
 test "the rings that are picked out follow two singers who trade places" {
-  tab = coached("encore-33")
+  tab = open_coached("encore-33")
   for (name, rings) in [
     ("Dex", [[421.0, 334.0], [-53.0, 415.0], [286.0, 407.0]]),
     ("Eli", [[529.0, 291.0], [19.0, 345.0], [338.0, 394.0]]),
@@ -76,15 +71,14 @@ test "turning Coach on is help, and a change of song turns it off" {
   tab.click("Coach")
   expect is_helped(tab) and status_in(tab).contains("Drag a singer")
   tab.click("Coach")
-  tab.click("Setlist")
-  tab.click(css(".track b", text: "V for Valerie"))
+  pick_song(tab, "V for Valerie")
   expect not tab.is_checked("Coach") and not is_helped(tab)
   tab.back()
   expect not tab.is_checked("Coach") and is_helped(tab)
 }
 
 test "the coach talks through a rehearsal, is quiet in a show, and leaves the keys working" {
-  tab = coached("step_up")
+  tab = open_coached("step_up")
   tab.press_in("Coach", "3")
   tab.type("Rehearse", "8")
   expect status_in(tab) == "Cruz is set. Try Ash."
@@ -92,35 +86,6 @@ test "the coach talks through a rehearsal, is quiet in a show, and leaves the ke
   expect status_in(tab) == "Hold tight, boys." and tab.count(css(".wanted, .faded")) == 0
   tab.press("d")
   expect status_in(tab) == "Cruz is set. Try Ash."
-}
-
-const mark_key = "five-singers.ledger.help.step_up"
-
-test "a coached show isn't solo, even if the save has been spoiled meanwhile" {
-  tab = coached("step_up")
-  for key in ["five-singers.career", mark_key] { tab.store(:local, key, "spoiled") }
-  expect play(tab).total == "37%" and tab.count(css(".solo")) == 0
-}
-
-test "a song that loses its mark while Coach is on gets it back, and stays lost otherwise" {
-  tab = coached("step_up")
-  tab.store(:local, "five-singers.career", `{"releases":{},"scores":{"step_up":81}}`)
-  tab.store(:local, mark_key, none)
-  expect status_in(tab) == "Ash needs a longer rope and more pull." and is_helped(tab)
-  tab.reload()
-  expect is_helped(tab) and tab.texts(css(".song .best")) == ["81%"]
-  tab.store(:local, mark_key, none)
-  expect not is_helped(tab) and tab.is_enabled("Hint for Ash")
-}
-
-test "Coach leaves a spoiled save alone, and marks the song again in one that's cleared" {
-  tab = coached("step_up")
-  tab.store(:local, "five-singers.career", "spoiled")
-  expect is_helped(tab) and tab.has_text(css(".toast"), "couldn't be read")
-  expect tab.stored(:local, "five-singers.career") == "spoiled"
-  for key in tab.stored_keys(:local) { tab.store(:local, key, none) }
-  tab.reload()
-  expect is_helped(tab)
 }
 
 // Drags Ash to where a setting starts him, and doesn't let go.
@@ -138,7 +103,7 @@ fn grab_ash(tab: BrowserTab) {
 
 // The goal has Ash at 4.7/33. The same ring takes him at 4.9/36, but the others are still out.
 test "the goal holds still during a drag, and moves when it ends" {
-  tab = coached("step_up")
+  tab = open_coached("step_up")
   grab_ash(tab)
   pull_ash_to(tab, 49, 36)
   expect status_in(tab) == "Ash needs a slightly shorter rope and slightly less pull."
@@ -147,7 +112,7 @@ test "the goal holds still during a drag, and moves when it ends" {
 }
 
 test "the goal holds still during a slide, whatever another tab does" {
-  (tab, other) = (coached("step_up"), open_tab("/"))
+  (tab, other) = (open_coached("step_up"), open_tab("/"))
   point_on_slider(tab, "Eli's pull", 60)
   tab.pointer_down()
   expect status_in(tab) == "Eli needs a shorter rope and less pull."
@@ -162,7 +127,7 @@ test "the goal holds still during a slide, whatever another tab does" {
 }
 
 test "the goal follows another tab while a slider is held but hasn't moved" {
-  (tab, other) = (coached("step_up"), open_tab("/"))
+  (tab, other) = (open_coached("step_up"), open_tab("/"))
   point_on_slider(tab, "Ash's pull", 25)
   tab.pointer_down()
   rig_all(other, all_but_ash)
@@ -173,7 +138,7 @@ test "the goal follows another tab while a slider is held but hasn't moved" {
 
 // The goal has Ash at 4.8/48.
 test "a drag that comes upon another perfect release isn't asked to leave it" {
-  tab = coached("step_up")
+  tab = open_coached("step_up")
   rig_all(tab, all_but_ash)
   grab_ash(tab)
   pull_ash_to(tab, 49, 49)

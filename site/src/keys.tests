@@ -1,7 +1,5 @@
 import test_tabs { BrowserTab, css, open_tab, wait }
-import ./testing {
-  chosen_in, drawn_at, locked_in, point_on_slider, point_on_stage, swing_of, swings_in,
-}
+import ./testing { chosen_in, drawn_at, locked_in, point_on_slider, point_on_stage, swing_of, swings_in }
 
 with test_tabs
 

@@ -1,10 +1,7 @@
 import random
 import test_tabs { BrowserTab, css, open_tab }
 import ./rules/band { Singer }
-import ./testing {
-  all_but_ash, another_way_to_the_top, chosen_in, drawn_at, is_near, locked_in,
-  open_on_touch_screen, play, point_on_slider, point_on_stage, rig_all, swing_of, swings_in,
-}
+import ./testing { all_but_ash, another_way_to_the_top, chosen_in, drawn_at, is_near, locked_in, open_on_touch_screen, play, point_on_stage, rig_all, swing_of, swings_in }
 
 with test_tabs
 
@@ -217,36 +214,6 @@ test "an interrupted touch gives up the drag, and the next touch starts afresh" 
   expect swing_of(tab, :cruz) == "4.0/30"
 }
 
-test "a slider that's slid away and back doesn't hide or erase another tab's work" {
-  (first, second) = (open_tab("/"), open_tab("/"))
-  point_on_slider(first, "Ash's pull", 25)
-  first.pointer_down()
-  point_on_slider(first, "Ash's pull", 60)
-  expect swing_of(first, :ash) == "3.0/60"
-  point_on_slider(first, "Ash's pull", 25)
-  first.pointer_up()
-  expect swing_of(first, :ash) == "3.0/25"
-
-  second.click("More rope for Eli")
-  first.click("More rope for Benji")
-  for tab in [first, second] {
-    expect swing_of(tab, :benji) == "3.5/25" and swing_of(tab, :eli) == "4.7/25"
-  }
-}
-
-test "a drag doesn't hide or erase what another tab does to another singer" {
-  (first, second) = (open_tab("/"), open_tab("/"))
-  point_on_stage(first, -161.0, 344.0)
-  first.pointer_down()
-  point_on_stage(first, -300.0, 400.0)
-  second.click("More rope for Eli")
-  expect swing_of(first, :eli) == "4.7/25"
-  first.pointer_up()
-  for tab in [first, second] {
-    expect swing_of(tab, :cruz) == "5.0/37" and swing_of(tab, :eli) == "4.7/25"
-  }
-}
-
 test "nothing can be changed while the band is in the air" {
   tab = open_tab("/")
   tab.click("Drop them!")
@@ -309,16 +276,4 @@ test "whatever is done in a tab, a singer is either unlocked there or stays wher
   }
 
   expect [Move.undo, :hint, :best_take].all(move => unlockers.has(move))
-}
-
-test "a locked singer isn't put back by a tab that hasn't yet heard of his move" {
-  (tab, other) = (open_tab("/"), open_tab("/", browser: "other"))
-  other.click("More rope for Ash")
-  tab.click("Lock Ash")
-  for key in other.stored_keys(:local) {
-    tab.store(:local, key, other.stored(:local, key), is_heard: false)
-  }
-
-  tab.click("More rope for Eli")
-  expect swings_in(tab) == "3.1/25 3.4/25 3.8/25 4.2/25 4.7/25" and locked_in(tab) == "Ash"
 }

@@ -1,5 +1,5 @@
 // Helpers for the page tests.
-import test_tabs { BrowserTab, css, open_blank_tab, wait }
+import test_tabs { BrowserTab, css, open_blank_tab, open_tab, wait }
 import ./rules/band { Singer }
 import ./rules/songs { Song }
 
@@ -166,3 +166,14 @@ pub const another_way_to_the_top = [(34, 53), (25, 25), (38, 55), (25, 47), (31,
 
 // The release that the first song was made from.
 pub const first_solution = [(49, 36), (43, 31), (37, 28), (31, 29), (24, 31)]
+
+pub fn open_coached(song: Str) -> BrowserTab {
+  tab = open_tab("/?song={song}")
+  tab.click("Coach")
+  tab
+}
+
+pub fn pick_song(tab: BrowserTab, title: Str) {
+  tab.click("Setlist")
+  tab.click(css(".track b", text: title))
+}

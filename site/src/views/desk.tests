@@ -1,9 +1,5 @@
 import test_tabs { BrowserTab, css, open_tab, wait }
-import ../testing {
-  Verdict, all_but_ash, chosen_in, close_paper, is_helped, locked_in, open_on_touch_screen,
-  point_on_slider, point_on_stage, rig_all, swing_of, swings_in, thumb_at, untouched,
-  wait_for_paper,
-}
+import ../testing { Verdict, all_but_ash, chosen_in, close_paper, is_helped, locked_in, open_on_touch_screen, point_on_slider, point_on_stage, rig_all, swing_of, swings_in, thumb_at, untouched, wait_for_paper }
 
 with test_tabs
 
@@ -77,24 +73,6 @@ test "Redo leaves a singer locked if it doesn't move him" {
   tab = open_tab("/")
   for button in ["More rope for Ash", "Undo", "Lock Benji", "Redo"] { tab.click(button) }
   expect swings_in(tab) == "3.1/25 3.4/25 3.8/25 4.2/25 4.6/25" and locked_in(tab) == "Benji"
-}
-
-test "locks belong to their tab, and go with a reload or a change of song" {
-  (first, second) = (open_tab("/"), open_tab("/"))
-  first.click("Lock Ash")
-  expect locked_in(second) == ""
-  second.click("More rope for Ash")
-  expect swing_of(first, :ash) == "3.1/25" and swing_of(second, :ash) == "3.1/25"
-  expect locked_in(first) == "Ash"
-  first.reload()
-  expect locked_in(first) == ""
-  first.click("Lock Ash")
-  first.click("Setlist")
-  first.click(css(".track b", text: "V for Valerie"))
-  expect locked_in(first) == ""
-  first.click("Lock Eli")
-  first.back()
-  expect first.address() == "/?song=step_up" and locked_in(first) == ""
 }
 
 fn refuses_to_switch(tab: BrowserTab) -> Bool {

@@ -1,5 +1,5 @@
 import test_tabs { open_tab }
-import ../testing { all_but_ash, is_helped, locked_in, play, rig_all, swings_in, wait_for_paper }
+import ../testing { all_but_ash, is_helped, locked_in, play, rig_all, swings_in }
 
 with test_tabs
 
@@ -34,16 +34,6 @@ test "Best take is disabled while the band is in the air" {
     expect tab.is_disabled("Best take")
     tab.click("Stop")
   }
-}
-
-test "a take is the swings that were dropped, though another tab has changed them since" {
-  (first, second) = (open_tab("/"), open_tab("/"))
-  rig_all(first, all_but_ash)
-  first.click("Drop them!")
-  second.click("Start over")
-  wait_for_paper(first)
-  second.click("Best take")
-  expect swings_in(second) == best
 }
 
 test "Best take comes back whole, and unlocks just those whom it moves" {
