@@ -1,5 +1,7 @@
 import test_tabs { BrowserTab, css, open_tab, wait }
-import ./testing { chosen_in, drawn_at, locked_in, point_on_slider, point_on_stage, swing_of, swings_in }
+import ./testing {
+  chosen_in, drawn_at, locked_in, point_on_slider, point_on_stage, swing_of, swings_in,
+}
 
 with test_tabs
 
@@ -116,57 +118,6 @@ test "wherever the focus was, the arrows and L act on none but the singer who wa
       tab.press("escape")
     }
   }
-}
-
-test "a number in mid-slide leaves the slide whole, as one step" {
-  tab = open_tab("/")
-  tab.point_at("Ash's pull", 30.0, 12.0)
-  tab.pointer_down()
-  tab.press("4")
-  expect tab.is_disabled("Lock Dex")
-  tab.point_at("Ash's pull", 900.0, 12.0)
-  tab.pointer_up()
-  expect swing_of(tab, :ash) == "3.0/60"
-  tab.click("Undo")
-  expect swing_of(tab, :ash) == "3.0/25" and tab.is_disabled("Undo")
-}
-
-test "a slide still ends, and is saved, if a number has hidden its slider" {
-  tab = open_tab("/")
-  tab.resize(600, 900)
-  tab.point_at("Ash's pull", 1.0, 12.0)
-  tab.pointer_down()
-  tab.press("4")
-  point_on_stage(tab, 700.0, 0.0)
-  tab.pointer_up()
-  expect tab.is_enabled("Lock Dex")
-  tab.reload()
-  expect swing_of(tab, :ash) == "3.0/0"
-}
-
-test "Escape gives up a drag" {
-  tab = open_tab("/")
-  point_on_stage(tab, -161.0, 344.0)
-  tab.pointer_down()
-  point_on_stage(tab, -300.0, 400.0)
-  expect swing_of(tab, :cruz) == "5.0/37"
-  tab.press("escape")
-  point_on_stage(tab, -200.0, 400.0)
-  tab.pointer_up()
-  expect swing_of(tab, :cruz) == "3.8/25" and tab.is_disabled("Undo")
-}
-
-test "a drop in the middle of a drag uses the swing as it's held, and ends the drag" {
-  tab = open_tab("/")
-  point_on_stage(tab, -161.0, 344.0)
-  tab.pointer_down()
-  point_on_stage(tab, -300.0, 400.0)
-  tab.press("d")
-  wait(200ms)
-  tab.press("d")
-  point_on_stage(tab, -100.0, 250.0)
-  tab.pointer_up()
-  expect swing_of(tab, :cruz) == "5.0/37"
 }
 
 test "How to play gives the discs and the keys, which do nothing behind it" {

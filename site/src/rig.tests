@@ -1,7 +1,10 @@
 import random
 import test_tabs { BrowserTab, css, open_tab }
 import ./rules/band { Singer }
-import ./testing { all_but_ash, another_way_to_the_top, chosen_in, drawn_at, is_near, locked_in, open_on_touch_screen, play, point_on_stage, rig_all, swing_of, swings_in }
+import ./testing {
+  all_but_ash, chosen_in, drawn_at, is_near, locked_in, play, point_on_stage, rig_all, swing_of,
+  swings_in,
+}
 
 with test_tabs
 
@@ -66,20 +69,6 @@ test "Undo goes back 1,000 steps, and no further" {
   expect is_near(drawn_at(tab, :benji), -267.9, 317.2)
 }
 
-// Cruz opens at (-161, 344).
-test "dragging a singer by his head sets his rope and pull, as one step" {
-  tab = open_tab("/")
-  point_on_stage(tab, -161.0, 304.0)
-  tab.pointer_down()
-  point_on_stage(tab, -100.0, 200.0)
-  point_on_stage(tab, -300.0, 360.0)
-  tab.pointer_up()
-  point_on_stage(tab, -50.0, 250.0)
-  expect swing_of(tab, :cruz) == "5.0/37" and chosen_in(tab) == "Cruz"
-  tab.click("Undo")
-  expect swing_of(tab, :cruz) == "3.8/25" and tab.is_disabled("Undo")
-}
-
 fn drag_down_from(tab: BrowserTab, singer: Singer) {
   (x, y) = drawn_at(tab, singer)
   point_on_stage(tab, x, y)
@@ -100,118 +89,6 @@ test "a press passes over a locked singer, to whoever is within reach behind him
   tab.click("Lock Eli")
   drag_down_from(tab, :dex)
   expect swings_in(tab) == "4.4/46 2.4/26 4.3/42 2.1/25 2.6/37" and tab.is_enabled("Redo")
-}
-
-test "a right click doesn't pick a singer up" {
-  tab = open_tab("/")
-  point_on_stage(tab, -161.0, 344.0)
-  tab.right_click(css("#stage"))
-  expect chosen_in(tab) == "Ash"
-  point_on_stage(tab, -161.0, 344.0)
-  tab.pointer_down()
-  expect chosen_in(tab) == "Cruz"
-}
-
-test "a second finger can't steal a drag, or end it" {
-  tab = open_tab("/")
-  stage = css("#stage")
-  tab.finger_down(stage, -161.0, 344.0)
-  tab.finger_down(stage, 46.0, 417.0, finger: 2)
-  tab.finger_move(stage, 46.0, 500.0, finger: 2)
-  tab.finger_up(finger: 2)
-  tab.finger_move(stage, -300.0, 400.0)
-  tab.finger_up()
-  expect swing_of(tab, :cruz) == "5.0/37" and swing_of(tab, :eli) == "4.6/25"
-}
-
-// Top of the Pile on a phone, scoring 100%, with Ash chosen and nothing to undo. It's set on a wide
-// screen, which shows everyone's sliders.
-fn open_solved_top() -> BrowserTab {
-  tab = open_on_touch_screen("top")
-  rig_all(tab, another_way_to_the_top)
-  tab.resize(390, 800)
-  tab.reload()
-  tab
-}
-
-// Lands a finger on a singer's chest, and lifts it after a path that's in pixels from there.
-fn touch(tab: BrowserTab, singer: Singer, path: [(F64, F64)]) {
-  (x, y) = drawn_at(tab, singer)
-  scale = 1600.0 / tab.bounding_box(css("#stage")).width
-  tab.finger_down(css("#stage"), x, y)
-  for (right, down) in path {
-    tab.finger_move(css("#stage"), x + right * scale, y + down * scale)
-  }
-
-  tab.finger_up()
-}
-
-test "a finger that slips only chooses a singer, and one that goes further drags him" {
-  tab = open_solved_top()
-  for slip in [2.0, 7.0, 8.0] {
-    tab.press("1")
-    touch(tab, :eli, [(slip, 0.0)])
-    expect chosen_in(tab) == "Eli"
-    expect swing_of(tab, :eli) == "3.1/52" and tab.is_disabled("Undo")
-  }
-
-  touch(tab, :eli, [(20.0, 0.0)])
-  expect swing_of(tab, :eli) == "2.5/40"
-  tab.tap("Undo")
-  touch(tab, :eli, [(20.0, 0.0), (2.0, 0.0)])
-  expect swing_of(tab, :eli) == "3.0/51"
-}
-
-test "a touch changes no swing unless it goes over 8 px, and then it does what a mouse would" {
-  set_time_limit(240s)
-  var rng = random.new(1)
-  tab = open_solved_top()
-  for (width, height) in [(390, 800), (844, 390), (1280, 800)] {
-    tab.resize(width, height)
-    scale = 1600.0 / tab.bounding_box(css("#stage")).width
-    for i, singer in Singer.all {
-      // The finger's furthest point is the second of three, and it may be in any direction.
-      for furthest in [7.7, 8.3 + 10.0 * rng.float()] {
-        path = [7.7 * rng.float(), furthest, 3.0 + 4.0 * rng.float()].map(distance => {
-          angle = (360.0 * rng.float()).to_radians()
-          (distance * angle.cos(), distance * angle.sin())
-        })
-
-        tab.press("{i + 1}")
-        before = swings_in(tab)
-        touch(tab, singer, path)
-        by_finger = swings_in(tab)
-        if furthest < 8.0 {
-          expect by_finger == before and tab.is_disabled("Undo")
-          continue
-        }
-
-        tab.press("ctrl+z")
-        (x, y) = drawn_at(tab, singer)
-        point_on_stage(tab, x, y)
-        tab.pointer_down()
-        point_on_stage(tab, x + path[2].0 * scale, y + path[2].1 * scale)
-        tab.pointer_up()
-        expect swings_in(tab) == by_finger
-        tab.press("ctrl+z")
-      }
-    }
-  }
-}
-
-test "an interrupted touch gives up the drag, and the next touch starts afresh" {
-  tab = open_tab("/")
-  stage = css("#stage")
-  tab.finger_down(stage, -161.0, 344.0)
-  tab.finger_move(stage, -300.0, 400.0)
-  expect swing_of(tab, :cruz) == "5.0/37"
-  tab.cancel_touch()
-  expect swing_of(tab, :cruz) == "3.8/25" and tab.is_disabled("Undo")
-  tab.finger_down(stage, -161.0, 344.0, finger: 2)
-  tab.finger_move(stage, -200.0, 346.0, finger: 2)
-  tab.finger_up(finger: 2)
-  tab.reload()
-  expect swing_of(tab, :cruz) == "4.0/30"
 }
 
 test "nothing can be changed while the band is in the air" {

@@ -2,7 +2,10 @@
 // share it are in tabs.tests.
 import json
 import test_tabs { BrowserTab, becomes_true, css, open_blank_tab, open_tab }
-import ./testing { Verdict, all_but_ash, first_solution, is_helped, open_coached, pick_song, play, play_to_paper, rig_all, scores_in, status_in, swing_of, swings_in, untouched }
+import ./testing {
+  Verdict, all_but_ash, first_solution, is_helped, open_coached, pick_song, play, play_to_paper,
+  rig_all, scores_in, status_in, swing_of, swings_in, untouched,
+}
 
 with test_tabs
 

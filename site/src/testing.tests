@@ -177,3 +177,9 @@ pub fn pick_song(tab: BrowserTab, title: Str) {
   tab.click("Setlist")
   tab.click(css(".track b", text: title))
 }
+
+pub fn refuses_to_switch(tab: BrowserTab) -> Bool {
+  before = locked_in(tab)
+  tab.press("l")
+  locked_in(tab) == before and tab.count(css(".padlock:disabled")) == 5
+}

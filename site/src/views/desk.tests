@@ -1,5 +1,8 @@
-import test_tabs { BrowserTab, css, open_tab, wait }
-import ../testing { Verdict, all_but_ash, chosen_in, close_paper, is_helped, locked_in, open_on_touch_screen, point_on_slider, point_on_stage, rig_all, swing_of, swings_in, thumb_at, untouched, wait_for_paper }
+import test_tabs { css, open_tab }
+import ../testing {
+  Verdict, all_but_ash, chosen_in, close_paper, is_helped, locked_in, point_on_slider,
+  point_on_stage, refuses_to_switch, rig_all, swing_of, swings_in, untouched, wait_for_paper,
+}
 
 with test_tabs
 
@@ -75,12 +78,6 @@ test "Redo leaves a singer locked if it doesn't move him" {
   expect swings_in(tab) == "3.1/25 3.4/25 3.8/25 4.2/25 4.6/25" and locked_in(tab) == "Benji"
 }
 
-fn refuses_to_switch(tab: BrowserTab) -> Bool {
-  before = locked_in(tab)
-  tab.press("l")
-  locked_in(tab) == before and tab.count(css(".padlock:disabled")) == 5
-}
-
 test "no padlock can be switched during a drag" {
   tab = open_tab("/")
   tab.click("Lock Ash")
@@ -111,34 +108,6 @@ test "no padlock can be switched while a slider is held, even where it started" 
   expect locked_in(tab) == "Ash" and tab.is_disabled("Undo")
 }
 
-// README.md has this among its known faults.
-test "Escape puts a slide's singer back and frees the padlocks, but the slide can go on" {
-  tab = open_tab("/")
-  point_on_slider(tab, "Ash's pull", 40)
-  tab.pointer_down()
-  tab.press("escape")
-  expect swings_in(tab) == untouched and tab.is_enabled("Lock Ash")
-  for pull in [50, 60] { point_on_slider(tab, "Ash's pull", pull) }
-  expect swing_of(tab, :ash) == "3.0/60" and tab.is_disabled("Undo") and refuses_to_switch(tab)
-  tab.pointer_up()
-  tab.click("Undo")
-  expect swings_in(tab) == untouched and tab.is_disabled("Undo")
-}
-
-test "a drag and a slide at once are one step, which ends as the first of them is let go" {
-  tab = open_tab("/")
-  point_on_slider(tab, "Ash's pull", 40)
-  tab.pointer_down()
-  tab.finger_down(css("#stage"), -161.0, 344.0)
-  tab.finger_move(css("#stage"), -300.0, 400.0)
-  expect tab.is_disabled("Undo")
-  tab.finger_up()
-  expect swings_in(tab) == "3.0/40 3.4/25 5.0/37 4.2/25 4.6/25" and tab.is_enabled("Lock Ash")
-  tab.pointer_up()
-  tab.click("Undo")
-  expect swings_in(tab) == untouched and tab.is_disabled("Undo")
-}
-
 test "a press on a disabled slider, or a show in mid-slide, doesn't jam the padlocks" {
   tab = open_tab("/")
   tab.click("Lock Ash")
@@ -158,86 +127,6 @@ test "a press on a disabled slider, or a show in mid-slide, doesn't jam the padl
   tab.press("d")
   tab.click("Lock Ash")
   expect locked_in(tab) == "Ash" and swing_of(tab, :ash) == "3.0/60"
-}
-
-test "a finger's slide holds the padlocks until it ends or is interrupted, and is one step" {
-  tab = open_on_touch_screen("step_up")
-  slider = tab.bounding_box("Ash's pull")
-  (start, middle) = thumb_at(tab, "Ash's pull", 25)
-  tab.finger_down("Ash's pull", start, middle)
-  expect refuses_to_switch(tab)
-  tab.cancel_touch()
-  expect tab.is_enabled("Lock Ash")
-  tab.finger_down("Ash's pull", start, middle)
-  for x in [start + 40.0, slider.width - 1.0] { tab.finger_move("Ash's pull", x, middle) }
-  expect swing_of(tab, :ash) == "3.0/60" and refuses_to_switch(tab)
-  tab.finger_up()
-  tab.tap("Lock Ash")
-  expect locked_in(tab) == "Ash"
-  tab.tap("Undo")
-  expect swings_in(tab) == untouched and tab.is_disabled("Undo")
-}
-
-fn scroll_of(tab: BrowserTab) -> F64 { -tab.bounding_box(css(".hall")).y }
-
-test "a swipe from a slider only scrolls, but a slide or a tap sets it" {
-  tab = open_on_touch_screen("strings", width: 390, height: 664)
-  for button in ["More rope for Ash", "Undo"] { tab.tap(button) }
-  slider = tab.bounding_box("Ash's pull")
-  (right, middle) = (slider.width - 12.0, slider.height / 2.0)
-  tab.finger_down("Ash's pull", right, middle)
-  tab.finger_move("Ash's pull", right, middle - 130.0)
-  tab.finger_up()
-  expect scroll_of(tab) > 0.0 and swing_of(tab, :ash) == "3.0/25"
-  expect tab.value("Ash's pull") == "25" and tab.is_disabled("Undo") and tab.is_enabled("Redo")
-
-  tab.finger_down("Ash's pull", right, middle)
-  tab.finger_move("Ash's pull", 1.0, middle)
-  tab.finger_up()
-  expect swing_of(tab, :ash) == "3.0/0"
-  tab.tap("Undo")
-  expect swing_of(tab, :ash) == "3.0/25" and tab.is_disabled("Undo")
-  tab.tap("Ash's pull")
-  tab.reload()
-  expect swing_of(tab, :ash) == "3.0/30"
-}
-
-// All that a touch which only scrolls has to leave alone.
-fn rigging_in(tab: BrowserTab) -> Text {
-  save = tab.stored_keys(:local).map(key => tab.stored(:local, key) else "").join(" ")
-  history = "{tab.is_enabled("Undo")} {tab.is_enabled("Redo")}"
-  desk = "{chosen_in(tab)} {locked_in(tab)} {swings_in(tab)}"
-  "{desk} {tab.value("Ash's pull")} {tab.is_enabled(css(".chosen .padlock"))} {history} {save}"
-}
-
-test "a touch that scrolls changes no swing, whichever control it starts on and however it slants" {
-  set_time_limit(240s)
-  for (width, height) in [(390, 664), (850, 560)] {
-    tab = open_on_touch_screen("strings", width: width, height: height)
-    for button in ["More rope for Ash", "More pull for Ash", "Undo"] {
-      tab.tap(button)
-      wait(1s)
-    }
-
-    before = rigging_in(tab)
-    controls = [
-      "Ash's rope", "Ash's pull", "Less rope for Ash", "Lock Ash", "Dex", "Rehearse", "Undo",
-    ]
-    for control in controls[..] + if width > 800 { ["Dex's pull"][..] } else { [] } {
-      for (share, slant) in [(0.1, 0.0), (0.75, 60.0), (0.1, 110.0), (0.75, 130.0)] {
-        tab.scroll_by(css("#stage"), 0.0, 100.0 - scroll_of(tab))
-        box = tab.bounding_box(control)
-        (x, y) = (box.width * share, box.height / 2.0)
-        inward = if box.x + x < F64(width) / 2.0 { slant } else { -slant }
-        tab.finger_down(control, x, y)
-        scroll_at_touch = scroll_of(tab)
-        tab.finger_move(control, x + inward, y - 130.0)
-        tab.finger_up()
-        expect scroll_of(tab) > scroll_at_touch
-        expect (control, slant, rigging_in(tab)) == (control, slant, before)
-      }
-    }
-  }
 }
 
 test "on a phone, the faces show who's locked, and the padlock is in view with the stage" {

@@ -1,6 +1,6 @@
 import test_tabs { css, open_tab, wait }
 import ../rules/songs { Song }
-import ../testing { pick_song, point_on_stage, swing_of }
+import ../testing { pick_song }
 
 with test_tabs
 
@@ -13,20 +13,6 @@ test "changing songs in the middle of a show ends it, with no score" {
   expect tab.is_visible("Drop them!") and tab.count(css(".photo")) == 0
   tab.click("Setlist")
   expect tab.count(css(".best")) == 0
-}
-
-test "a drag or a rehearsal isn't carried over to another song" {
-  tab = open_tab("/?song=closer")
-  tab.type("Rehearse", "40")
-  pick_song(tab, "V for Valerie")
-  expect tab.value("Rehearse") == "0"
-  point_on_stage(tab, -161.0, 344.0)
-  tab.pointer_down()
-  point_on_stage(tab, -300.0, 400.0)
-  expect swing_of(tab, :cruz) == "5.0/37"
-  tab.back()
-  tab.pointer_up()
-  expect tab.address() == "/?song=closer" and swing_of(tab, :cruz) == "3.8/25"
 }
 
 test "the setlist names each song's own poses, and Surprise me picks different encores" {

@@ -1,5 +1,7 @@
 import test_tabs { css, open_tab, wait }
-import ../testing { chosen_in, drawn_at, is_near, numbers_in, point_on_stage, swing_of, swings_in, untouched }
+import ../testing {
+  chosen_in, drawn_at, is_near, numbers_in, point_on_stage, swing_of, swings_in, untouched,
+}
 
 with test_tabs
 
