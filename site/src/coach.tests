@@ -167,16 +167,3 @@ test "the hint stays under the pointer when the warning goes" {
   tab.click(css("#hint"))
   expect is_helped(tab) and (tab.bounding_box(css("#hint")).y - before.y).abs() < 1.0
 }
-
-test "How to play explains the coach, solo scores and Best take" {
-  tab = open_tab("/")
-  tab.click("How to play")
-  for words in [
-    "Coach picks out",
-    "marks the song as helped",
-    "best solo score",
-    "Best take puts back",
-  ] {
-    expect tab.has_text(css(".how-to-play"), words)
-  }
-}

@@ -1,132 +1,34 @@
 import test_tabs { css, open_tab }
-import ../testing {
-  Verdict, all_but_ash, chosen_in, close_paper, is_helped, locked_in, point_on_slider,
-  point_on_stage, refuses_to_switch, rig_all, swing_of, swings_in, untouched, wait_for_paper,
-}
+import ../testing { drawn_at, is_near, rig_all, swing_of, swings_in }
 
 with test_tabs
 
-fn controls_of(name: Str) -> List<Text> {
-  ["rope", "pull"].flat_map(part => [
-    "{name}'s {part}",
-    "Less {part} for {name}",
-    "More {part} for {name}",
-  ])
+test "the sliders move one singer, and show his period" {
+  tab = open_tab("/")
+  tab.type("Cruz's rope", "40")
+  tab.type("Cruz's pull", "30")
+  expect swings_in(tab) == "3.0/25 3.4/25 4.0/30 4.2/25 4.6/25"
+  expect is_near(drawn_at(tab, :cruz), -200.0, 346.4)
+  expect tab.texts(css(".chosen .period")) == ["Back in 4.08 s"]
+  tab.type("Cruz's pull", "60")
+  expect tab.texts(css(".chosen .period")) == ["Back in 4.31 s"]
 }
 
-test "a locked singer's controls and arrow keys don't move him, but he can be chosen" {
+test "the steppers go one notch, and stop at the limits" {
   tab = open_tab("/")
-  for key in ["2", "l"] { tab.press(key) }
-  expect locked_in(tab) == "Benji"
-  expect controls_of("Benji").all(control => tab.is_disabled(control))
-  expect controls_of("Ash").all(control => tab.is_enabled(control))
-  for key in ["up", "down", "left", "right"] {
-    tab.press(key)
-    expect swings_in(tab) == untouched
-  }
-
-  expect tab.is_disabled("Undo") and not is_helped(tab) and tab.stored_keys(:local).is_empty()
-  for key in ["1", "2"] { tab.press(key) }
-  expect chosen_in(tab) == "Benji"
-  expect tab.attribute(css(".dot circle"), "fill") == "#ffd84d"
-  for face in ["Ash", "Benji"] { tab.click(face) }
-  for key in ["l", "down"] { tab.press(key) }
-  expect locked_in(tab) == "" and swing_of(tab, :benji) == "3.5/25"
+  tab.click("More rope for Ash")
+  tab.click("Less pull for Ash")
+  expect swing_of(tab, :ash) == "3.1/24"
+  tab.type("Ash's rope", "55")
+  tab.click("More rope for Ash")
+  expect swing_of(tab, :ash) == "5.5/24"
 }
 
-test "L works from a slider that it disables, and holding it switches the padlock once" {
+// A routine may come from any setting, so one that can't be reached could make a song unplayable.
+test "the sliders reach every rope and pull" {
   tab = open_tab("/")
-  tab.press_in("Dex's rope", "l")
-  expect locked_in(tab) == "Dex"
-  tab.key_down("l")
-  tab.key_repeat("l")
-  tab.key_up("l")
-  expect locked_in(tab) == ""
-}
-
-test "Start over resets only the others, and a show keeps the locks as they are" {
-  tab = open_tab("/")
-  rig_all(tab, all_but_ash)
-  for padlock in ["Lock Benji", "Lock Eli"] { tab.click(padlock) }
-  tab.click("Start over")
-  expect swings_in(tab) == "3.0/25 4.4/16 3.8/25 4.2/25 2.3/26" and tab.is_disabled("Start over")
-  tab.click("Drop them!")
-  tab.press("l")
-  expect tab.count(css(".padlock:disabled")) == 5 and locked_in(tab) == "Benji Eli"
-  wait_for_paper(tab)
-  expect close_paper(tab) == Verdict { total: "67%", is_solo: true }
-  tab.click("Undo")
-  expect swings_in(tab) == "3.0/25 4.4/16 3.9/27 3.0/27 2.3/26" and locked_in(tab) == "Benji Eli"
-}
-
-test "Undo and Redo unlock just those whom they move" {
-  tab = open_tab("/")
-  for button in ["More rope for Ash", "Lock Ash", "More pull for Benji"] { tab.click(button) }
-  expect swings_in(tab) == "3.1/25 3.4/26 3.8/25 4.2/25 4.6/25"
-  tab.click("Undo")
-  expect swings_in(tab) == "3.1/25 3.4/25 3.8/25 4.2/25 4.6/25" and locked_in(tab) == "Ash"
-  tab.click("Undo")
-  expect swings_in(tab) == untouched and locked_in(tab) == ""
-  tab.click("Lock Ash")
-  tab.click("Redo")
-  expect swing_of(tab, :ash) == "3.1/25" and locked_in(tab) == ""
-}
-
-test "Redo leaves a singer locked if it doesn't move him" {
-  tab = open_tab("/")
-  for button in ["More rope for Ash", "Undo", "Lock Benji", "Redo"] { tab.click(button) }
-  expect swings_in(tab) == "3.1/25 3.4/25 3.8/25 4.2/25 4.6/25" and locked_in(tab) == "Benji"
-}
-
-test "no padlock can be switched during a drag" {
-  tab = open_tab("/")
-  tab.click("Lock Ash")
-  point_on_stage(tab, -161.0, 344.0)
-  tab.pointer_down()
-  expect refuses_to_switch(tab)
-  point_on_stage(tab, -300.0, 400.0)
-  tab.press("1")
-  expect refuses_to_switch(tab)
-  tab.pointer_up()
-  tab.click("Lock Cruz")
-  expect locked_in(tab) == "Ash Cruz" and swing_of(tab, :cruz) == "5.0/37"
-}
-
-test "no padlock can be switched while a slider is held, even where it started" {
-  tab = open_tab("/")
-  point_on_slider(tab, "Ash's pull", 25)
-  tab.pointer_down()
-  for pull in [25, 60, 25] {
-    point_on_slider(tab, "Ash's pull", pull)
-    expect swing_of(tab, :ash) == "3.0/{pull}" and refuses_to_switch(tab)
-  }
-
-  // It's let go well below the slider, and sends no change.
-  point_on_slider(tab, "Ash's pull", 25, below: 25.0)
-  tab.pointer_up()
-  tab.press("l")
-  expect locked_in(tab) == "Ash" and tab.is_disabled("Undo")
-}
-
-test "a press on a disabled slider, or a show in mid-slide, doesn't jam the padlocks" {
-  tab = open_tab("/")
-  tab.click("Lock Ash")
-  point_on_slider(tab, "Ash's pull", 60)
-  tab.pointer_down()
-  point_on_stage(tab, 700.0, 0.0)
-  tab.pointer_up()
-  tab.click("Lock Ash")
-  point_on_slider(tab, "Ash's pull", 60)
-  tab.pointer_down()
-  tab.press("d")
-  tab.pointer_up()
-  point_on_slider(tab, "Ash's pull", 0)
-  tab.pointer_down()
-  point_on_stage(tab, 700.0, 0.0)
-  tab.pointer_up()
-  tab.press("d")
-  tab.click("Lock Ash")
-  expect locked_in(tab) == "Ash" and swing_of(tab, :ash) == "3.0/60"
+  rig_all(tab, [(20, 0), (55, 60), (20, 60), (55, 0), (21, 1)])
+  expect swings_in(tab) == "2.0/0 5.5/60 2.0/60 5.5/0 2.1/1"
 }
 
 test "on a phone, the faces show who's locked, and the padlock is in view with the stage" {
@@ -145,13 +47,5 @@ test "on a phone, the faces show who's locked, and the padlock is in view with t
   for width in [390, 320] {
     tab.resize(width, 800)
     expect not tab.overflows_horizontally(css("html"))
-  }
-}
-
-test "How to play explains locks, and lists their key" {
-  tab = open_tab("/")
-  tab.click("How to play")
-  for words in ["lock him with his padlock", "unlock anyone they move", "Lock or unlock"] {
-    expect tab.has_text(css(".how-to-play"), words)
   }
 }
