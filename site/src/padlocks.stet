@@ -16,7 +16,7 @@ pub fn toggle(singer: Singer) {
     @locks == old @locks
   }
 
-  claim gestures.current == old gestures.current
+  claim identical(gestures.current, old gestures.current)
 
   if @can_switch { @locks.toggle(singer) }
 }

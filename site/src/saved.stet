@@ -74,6 +74,10 @@ pub fn set_release(song: Song, release: Release, locks: Locks) {
 }
 
 pub fn record(song: Song, score: Percent, release: Release, is_solo: Bool) {
+  claim before save(entry) {
+    entry == Entry { song, deed: :show(score, release, is_solo) }
+  }
+
   save(Entry { song, deed: :show(score, release, is_solo) })
 }
 
