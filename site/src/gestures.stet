@@ -24,7 +24,9 @@ pub fn move(singer: Singer, swing: Swing) {
 // Lets go of everything, and throws the draft away.
 pub fn cancel() { @current.end() }
 
-pub fn let_choice_stand() { @current.let_choice_stand() }
+pub fn let_choice_stand() {
+  if @is_holding_slider { @current.hold_slider(none) }
+}
 
 pub fn is_held_by(pointer: Int) -> Bool { @current.grip?.pointer == pointer }
 

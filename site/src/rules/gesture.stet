@@ -83,11 +83,7 @@ pub fn Gesture.follow(edit self, pointer: Int, x: F64, y: F64) -> Grip? {
   @grip
 }
 
-pub fn Gesture.hold_slider(edit self, chosen_before: Singer) { @slide = Slide { chosen_before } }
-
-pub fn Gesture.let_choice_stand(edit self) {
-  if @slide is not none { @slide = Slide { chosen_before: none } }
-}
+pub fn Gesture.hold_slider(edit self, chosen_before: Singer?) { @slide = Slide { chosen_before } }
 
 pub fn Gesture.is_scrolling(self, slider: Slider) -> Bool { @scrolling.has(slider) }
 
