@@ -51,6 +51,8 @@ pub fn all_castings() -> List<Casting> {
   claim every casting: Casting { result.has(casting) == has_no_repeats(casting) }
 
   all = List.filled_by(casting_count, number => numbered(number))
+
+  // Every casting has a number, so none is missing.
   prove every casting: Casting { all[number_of(casting)] == casting } by { has_a_number(casting) }
   all.filter(has_no_repeats)
 }
