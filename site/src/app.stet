@@ -1,3 +1,4 @@
+// The page's frame, and the claims that cover all of its handlers.
 import icons { Icon }
 import widgets/toasts
 import ./coach
